@@ -1,0 +1,17 @@
+# Notes
+
+## Open questions about the spec
+- **Do named siblings count toward a position?** We say no. An unnamed unit's position is counted among its unnamed siblings, so adding or moving a named one never disturbs it. The price is that naming a unit renumbers the unnamed ones after it.
+- **Is a parent's kind part of its children's paths?** We say no. Swap a filter for an echo of the same name, and the oscillators inside it carry on.
+- **May a fade be cut short to make room?** We say no, since that would click. An edit fits only if there's a slot for each of its units and for each unit that would be fading after it.
+- **Does a unit that returns during its fade keep its state?** We say yes, so that a quick undo loses nothing.
+
+## Rules that must always hold
+1. A sound that I leave at the same path, and of the same kind, carries on exactly where it was.
+2. I can reorder named sounds, and neither they nor anything inside them restarts.
+3. No sound ever gets the state of another kind of sound.
+4. An edit that doesn't fit changes nothing, and one that fits is never refused.
+5. A sound that I delete plays its whole fade, and then gives its slot back.
+6. The table never makes the audio drop out: lookups and cleanup take bounded work, and never allocate.
+
+## Other rules

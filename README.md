@@ -1,0 +1,3 @@
+# legato
+
+A table keyed by hashed paths, which lets oscillators and echoes keep their state when a performer rewrites the running patch.
