@@ -1,0 +1,60 @@
+// The tree of units that one evaluation declares. Declaring allocates, and needs no table, so it
+// can be done away from the audio thread.
+
+import ./paths { UnitId, UnitPath, root }
+
+// What a performer writes for one unit, such as "a sine at 220 Hz".
+pub trait Sound: Owned + Copy {
+  // Two sounds should have the same number only if one can carry on from the other's state.
+  kind(self) -> Int
+}
+
+// Where a unit stands in its tree. A top unit's depth is 0, and its parent is the root.
+internal data Node { id: UnitId, parent: UnitPath, depth: Size }
+
+// What the next child of a path needs to know.
+type Branch { child_depth: Size, unnamed_children: Size = 0 }
+
+pub type Patch<S: Sound> {
+  internal readonly nodes: List<Node>,
+  internal readonly sounds: List<S>,
+  branches: Map<UnitPath, Branch>,
+} where nodes.size == sounds.size
+
+pub type PatchError = duplicate_name(Text) | unknown_parent
+
+PatchError is Shown {
+  fn text(self) -> Text {
+    match self {
+      :duplicate_name(name) => "two sibling units are both named \"{name}\""
+      :unknown_parent => "a unit's parent isn't in this patch"
+    }
+  }
+}
+
+pub fn Patch.new() -> Patch<S> {
+  Patch { nodes: [], sounds: [], branches: Map.of_pairs([(root, Branch { child_depth: 0 })]) }
+}
+
+// Declares a unit, inside one that's already in this patch or else at the top. A unit with no name
+// is known by its position among its unnamed siblings. A call that fails changes nothing.
+pub fn Patch.add(edit self, take sound: S, name: Str? = none, inside: UnitId? = none) -> UnitId
+    fails PatchError {
+  parent = inside?.path else root
+  edit branch = @branches.get(parent) else fail :unknown_parent
+  depth = branch.child_depth
+  path = if name is some(label) {
+    named = parent.named(label)
+    if @branches.has(named) { fail :duplicate_name(label) }
+    named
+  } else {
+    branch.unnamed_children += 1
+    parent.at(branch.unnamed_children - 1)
+  }
+
+  id = UnitId { path, kind: sound.kind() }
+  @branches[path] = Branch { child_depth: depth + 1 }
+  @nodes.push(Node { id, parent, depth })
+  @sounds.push(sound)
+  id
+}
