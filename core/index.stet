@@ -1,0 +1,84 @@
+// Finds a unit's slot by its id. The ids stay with the caller, who lends them through `id_in`.
+//
+// Units only arrive at an edit, so the index is rebuilt then, and never changes in between. That
+// lets each hash bucket be a sorted run of one array. A lookup usually reads one entry, and at
+// worst makes a binary search. No bucket can overflow, so an unlucky hash never refuses an edit.
+
+import sorted
+import ./paths { UnitId, UnitPath }
+
+// Slots are numbered in 32 bits.
+pub type Capacity = Int where 0 <= it <= 0xffff_ffff
+
+internal type Slot = u32
+
+// Bucket b is entries[starts[b]..starts[b + 1]]. Both lists are sized for a full table, but the
+// number of buckets follows the number of units, so that a small patch is always quick to index.
+internal type SlotIndex { entries: List<Slot>, starts: List<u32>, bucket_count: Size }
+
+// Spare buckets make it rare for two units to share one.
+fn buckets_for(units: Size) -> Size { 4 * units + 1 }
+
+internal fn SlotIndex.new(capacity: Capacity) -> SlotIndex {
+  SlotIndex {
+    entries: List.filled(capacity, Slot(0)),
+    starts: List.filled(buckets_for(capacity) + 1, u32(0)),
+    bucket_count: buckets_for(0),
+  }
+}
+
+// The indexed slots must still have the ids that they had at the last rebuild.
+internal fn SlotIndex.find(self, id: UnitId, id_in: fn(Slot) -> UnitId) -> Slot? {
+  bucket = bucket_of(id.path, @bucket_count)
+  run = @entries[@starts[bucket]..@starts[bucket + 1]]
+  at = if run.size == 1 { 0 } else { run.partition_point(slot => is_before(id_in(slot), id)) }
+  nearest = try run.get(at)
+  if id_in(nearest) == id { nearest } else { none }
+}
+
+// Replaces all the entries with these slots, whose ids must all differ.
+internal fn SlotIndex.rebuild(edit self, slots: [Slot], id_in: fn(Slot) -> UnitId) {
+  @bucket_count = buckets_for(slots.size)
+  edit starts = @starts[..@bucket_count + 1]
+  edit entries = @entries[..slots.size]
+  group_slots(slots, edit entries, edit starts, slot => bucket_of(id_in(slot).path, @bucket_count))
+
+  for bucket in 0..@bucket_count {
+    edit run = entries[starts[bucket]..starts[bucket + 1]]
+    if run.size > 1 {
+      sorted.sort_unstable(edit run, (a, b) => is_before(id_in(a), id_in(b)))
+    }
+  }
+}
+
+// A counting sort, after which group g is grouped[starts[g]..starts[g + 1]].
+internal fn group_slots(
+  slots: [Slot],
+  edit grouped: [Slot],
+  edit starts: [u32],
+  group_of: fn(Slot) -> Int,
+) {
+  starts.fill(0)
+  for slot in slots { starts[group_of(slot)] += 1 }
+
+  // Each start is first set to its group's end, and moves down as the group fills.
+  var total: u32 = 0
+  for edit start in starts {
+    total += start
+    start = total
+  }
+
+  for slot in reverse slots {
+    edit start = starts[group_of(slot)]
+    start -= 1
+    grouped[start] = slot
+  }
+}
+
+fn bucket_of(path: UnitPath, bucket_count: Size) -> Int {
+  Int(path.high.mul_high(u64(bucket_count)))
+}
+
+fn is_before(a: UnitId, b: UnitId) -> Bool {
+  (a.path.high, a.path.low, a.kind) < (b.path.high, b.path.low, b.kind)
+}
