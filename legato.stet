@@ -2,14 +2,23 @@
 
 pub module
 
+import ./core/fades
+import ./core/index
 import ./core/patches
 import ./core/paths
+import ./core/roster
+import ./core/tables
 
 pub type UnitPath = paths.UnitPath
 pub type UnitId = paths.UnitId
 pub trait Sound = patches.Sound
 pub type Patch<S: Sound> = patches.Patch<S>
 pub type PatchError = patches.PatchError
+
+pub type Table<S: Sound, State: Owned> = tables.Table<S, State>
+pub type Capacity = index.Capacity
+pub type Frames = fades.Frames
+pub type NoRoom = roster.NoRoom
 
 // Where every path starts, as in `root.named("drums").at(0)`.
 pub const root: paths.UnitPath = paths.root

@@ -1,36 +1,32 @@
-type Toy = sine | echo
-
-Toy is Sound {
-  fn kind(self) -> Int { Int(self) }
-}
+import ./toys { Toy, echo, sine }
 
 test "a unit's id is its path and its kind" {
   var patch = Patch<Toy>.new()
-  space = patch.add(:echo, name: "space")
+  space = patch.add(echo, name: "space")
   expect space == UnitId { path: root.named("space"), kind: 1 }
-  expect patch.add(:sine, inside: space) == UnitId { path: root.named("space").at(0), kind: 0 }
+  expect patch.add(sine, inside: space) == UnitId { path: root.named("space").at(0), kind: 0 }
   expect patch.nodes.map(node => (node.parent, Int(node.depth))) == [(root, 0), (space.path, 1)]
 }
 
 test "positions are counted for each parent, and leave out named units" {
   var patch = Patch<Toy>.new()
-  first = patch.add(:echo)
-  _ = patch.add(:sine, name: "lead")
-  expect patch.add(:sine, inside: first).path == root.at(0).at(0)
-  expect patch.add(:sine).path == root.at(1)
+  first = patch.add(echo)
+  _ = patch.add(sine, name: "lead")
+  expect patch.add(sine, inside: first).path == root.at(0).at(0)
+  expect patch.add(sine).path == root.at(1)
 }
 
 test "siblings can't share a name, whatever their kinds, but cousins can" {
   var patch = Patch<Toy>.new()
-  lead = patch.add(:sine, name: "lead")
-  expect patch.add(each(Toy.all), name: "lead") fails :duplicate_name("lead")
+  lead = patch.add(sine, name: "lead")
+  expect patch.add(each(sine, echo), name: "lead") fails :duplicate_name("lead")
   expect patch.nodes.size == 1
-  expect patch.add(:sine, name: "lead", inside: lead) succeeds
+  expect patch.add(sine, name: "lead", inside: lead) succeeds
 }
 
 test "a parent has to be declared again in each patch" {
   var earlier = Patch<Toy>.new(), patch = Patch<Toy>.new()
-  space = earlier.add(:echo, name: "space")
-  expect patch.add(:sine, inside: space) fails :unknown_parent
+  space = earlier.add(echo, name: "space")
+  expect patch.add(sine, inside: space) fails :unknown_parent
   expect patch.nodes.is_empty()
 }

@@ -1,0 +1,134 @@
+// Decides which unit has which slot, and for how long. It knows nothing of sounds or their state.
+
+import ./fades { Fade, Frames }
+import ./index { Capacity, Slot, SlotIndex }
+import ./patches { Node }
+import ./paths { UnitId, root }
+
+// What the latest edit made of a unit.
+internal type Fate = started | kept | vanished
+internal data Unit { node: Node, fate: Fate, fade: Fade }
+
+// `ranking` has every slot once: first the patch's units in the order that they were declared, then
+// the fading ones from the newest to the oldest, and from `size` on, the vacant ones. Fades all
+// have one length, so the units that finish next always lie beside the vacant slots.
+internal type Roster {
+  internal readonly units: List<Unit>,
+  internal readonly ranking: List<Slot>,
+  internal readonly size: Size = 0,
+  internal readonly now: Int = 0,
+  next_ranking: List<Slot>,
+  index: SlotIndex,
+  fade_in: Frames,
+  fade_out: Frames,
+} where fade_out > 0
+
+// `needed` counts the new patch's units, and those that would be fading beside them.
+// `fits_after_fades` says whether the edit would fit once the units that are now fading have gone.
+pub data NoRoom { needed: Int, capacity: Int, fits_after_fades: Bool }
+
+NoRoom is Shown {
+  fn text(self) -> Text {
+    advice = if @fits_after_fades { "wait for the fades to end" } else { "remove some units first" }
+    "the edit needs {@needed.with_noun("slot", "slots")} and the table has {@capacity}: {advice}"
+  }
+}
+
+internal fn Roster.new(capacity: Capacity, fade_in: Frames, fade_out: Frames) -> Roster {
+  require fade_out > 0
+
+  nobody = Node { id: UnitId { path: root, kind: 0 }, parent: root, depth: 0 }
+  vacant = Unit { node: nobody, fate: :vanished, fade: fades.fade_out(0.0, -fade_out, fade_out) }
+  Roster {
+    units: List.filled(capacity, vacant),
+    ranking: List.filled_by(capacity, slot => Slot(slot)),
+    next_ranking: List.filled(capacity, Slot(0)),
+    index: SlotIndex.new(capacity),
+    fade_in,
+    fade_out,
+  }
+}
+
+// Finds a unit that's playing or fading.
+internal fn Roster.find(self, id: UnitId) -> Slot? {
+  slot = try @index.find(id, indexed => @units[indexed].node.id)
+
+  // A unit that has been removed stays in the index until the next edit.
+  if @units[slot].fade.has_died_away(@now) { none } else { slot }
+}
+
+// Lets time pass, and vacates the slots of all the units whose fades have ended.
+internal fn Roster.advance(edit self, frames: Frames) {
+  @now += frames
+  @size = @ranking[..@size].partition_point(slot => not @units[slot].fade.has_died_away(@now))
+}
+
+// Makes `nodes` the patch that's playing. Afterward, nodes[i] is in the slot ranking[i].
+internal fn Roster.admit(edit self, nodes: [Node]) fails NoRoom {
+  if @refusal(nodes) is some(no_room) { fail no_room }
+
+  // The index reads the ids in the slots, so no slot may change hands until every lookup is done.
+  for slot in @ranking[..@size] { @units[slot].fate = :vanished }
+  new_size = @choose_slots(nodes)
+  for at, node in nodes { @seat(node, @next_ranking[at]) }
+  @fade_vanished(from_rank: nodes.size)
+
+  @ranking[..new_size].copy_from(@next_ranking[..new_size])
+  @size = new_size
+  @index.rebuild(@ranking[..@size], slot => @units[slot].node.id)
+}
+
+// Every unit here keeps its slot through an edit, if only to fade, so newcomers need vacant ones.
+fn Roster.refusal(self, nodes: [Node]) -> NoRoom? {
+  capacity = @units.size
+  if @size + nodes.size <= capacity { return none }
+  needed = @size + nodes.count(node => @find(node.id) is none)
+  if needed <= capacity { return none }
+
+  fading = @ranking[..@size].count(slot => @units[slot].fade.is_out)
+  returning = nodes.count(node => @find(node.id) is some(slot) and @units[slot].fade.is_out)
+  NoRoom { needed, capacity, fits_after_fades: needed - (fading - returning) <= capacity }
+}
+
+// Ranks each node's own slot, or else a vacant one. Returns how many slots are then in use.
+fn Roster.choose_slots(edit self, nodes: [Node]) -> Size {
+  var in_use = @size
+  for at, node in nodes {
+    if @find(node.id) is some(slot) {
+      @units[slot].fate = :kept
+      @next_ranking[at] = slot
+    } else {
+      slot = @ranking[in_use]
+      in_use += 1
+      @units[slot].fate = :started
+      @next_ranking[at] = slot
+    }
+  }
+
+  in_use
+}
+
+fn Roster.seat(edit self, node: Node, slot: Slot) {
+  edit unit = @units[slot]
+  if unit.fate is :started {
+    unit.node = node
+    unit.fade = fades.fade_in(0.0, @now, @fade_in)
+  } else if unit.fade.is_out {
+    unit.fade = fades.fade_in(unit.fade.gain(@now), @now, @fade_in)
+  }
+}
+
+// Ranks the units that the patch left out, and starts the fades of those that were playing.
+fn Roster.fade_vanished(edit self, from_rank: Size) {
+  var rank = from_rank
+  for slot in @ranking[..@size] {
+    edit unit = @units[slot]
+    if unit.fate is not :vanished { continue }
+    if not unit.fade.is_out {
+      unit.fade = fades.fade_out(unit.fade.gain(@now), @now, @fade_out)
+    }
+
+    @next_ranking[rank] = slot
+    rank += 1
+  }
+}

@@ -1,0 +1,55 @@
+// Keeps each unit's sound and state, in the slot that the roster gives it.
+
+import ./fades { Frames }
+import ./index { Capacity, Slot }
+import ./patches { Patch, Sound }
+import ./paths { UnitId }
+import ./roster { NoRoom, Roster }
+
+type Occupant<S: Sound, State: Owned> { sound: S, state: State }
+
+// All of a table's own memory is allocated when it's made. A unit's state is never moved or copied
+// while the unit plays or fades.
+pub type Table<S: Sound, State: Owned> { roster: Roster, occupants: List<Occupant<S, State>?> }
+
+// Makes a table with nothing playing. Fading units need slots too, so to replace one whole patch
+// with another, the capacity has to cover both. With a `fade_in` of 0, units start at full gain.
+pub fn Table.new(capacity: Capacity, fade_in: Frames, fade_out: Frames) -> Table<S, State> {
+  require fade_out > 0
+
+  Table {
+    roster: Roster.new(capacity, fade_in, fade_out),
+    occupants: List.filled_by(capacity, _ => none),
+  }
+}
+
+pub fn Table.capacity(self) -> Size { @roster.units.size }
+
+// How many units are playing or fading.
+pub fn Table.size(self) -> Size { @roster.size }
+
+// Replaces the running patch. A unit whose path and kind are already here, even fading, keeps its
+// state and takes the new sound. Any other gets its state from `start`, and those that the patch
+// leaves out begin to fade. If that wouldn't all fit, nothing changes, and `start` isn't called.
+pub fn Table.apply(edit self, patch: Patch<S>, start: fn(S) -> State) fails NoRoom {
+  @roster.admit(patch.nodes)
+  for at, sound in patch.sounds {
+    slot = @roster.ranking[at]
+    if @roster.units[slot].fate is :started {
+      @occupants[slot] = Occupant { sound, state: start(sound) }
+    } else {
+      @occupant(slot).sound = sound
+    }
+  }
+}
+
+// The state of a unit that's playing or fading. It isn't a copy, so it can be changed in place.
+pub fn Table.get(self, id: UnitId) -> edit State? { @occupant(try @roster.find(id)).state }
+
+// Call this after each audio block. It moves the fades on, and removes the units that have gone
+// silent.
+pub fn Table.advance(edit self, frames: Frames) { @roster.advance(frames) }
+
+fn Table.occupant(self, slot: Slot) -> edit Occupant<S, State> {
+  @occupants[slot] else panic("each unit on the roster has been started")
+}

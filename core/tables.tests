@@ -1,0 +1,105 @@
+import ./toys { Toy, echo, id_of, sine, sines }
+
+// Here a unit's state is a text, which each test writes and looks for later.
+type Toys = Table<Toy, Text>
+
+fn fresh(toy: Toy) -> Text { "new {toy.kind}" }
+
+fn playing(names: Str, capacity: Capacity = 8) -> Toys {
+  var units = Toys.new(capacity, fade_in: 2, fade_out: 4)
+  units.apply(sines(names), fresh)
+  for name in names.words() { write(edit units, id_of(name), "old {name}") }
+  units.advance(2)
+  units
+}
+
+fn write(edit units: Toys, id: UnitId, text: Str) {
+  edit state = units.get(id) else panic("the unit should be in the table")
+  state = text
+}
+
+test "named units keep their state when they're reordered around a newcomer" {
+  var units = playing("a b")
+  units.apply(sines("b c a"), fresh)
+  expect units.get(id_of("a")) == "old a" and units.get(id_of("b")) == "old b"
+  expect units.get(id_of("c")) == "new sine" and units.size() == 3
+}
+
+test "an unnamed unit follows its named parent, even if the parent changes kind" {
+  var units = playing(""), before = sines("a"), after = sines("")
+  inner = before.add(sine, inside: before.add(echo, "space"))
+  units.apply(before, fresh)
+  write(edit units, inner, "old inner")
+
+  moved = after.add(sine, inside: after.add(each(echo, sine), "space"))
+  _ = after.add(sine, "a")
+  units.apply(after, fresh)
+  units.advance(100)
+  expect units.get(moved) == "old inner"
+}
+
+test "a unit that changes kind starts afresh, while the old kind fades beside it" {
+  var units = playing("a"), patch = sines("")
+  changed = patch.add(echo, "a")
+  units.apply(patch, fresh)
+  expect units.get(changed) == "new echo" and units.get(id_of("a")) == "old a"
+}
+
+test "a vanished unit lasts exactly its fade, whatever edits come meanwhile" {
+  var units = playing("a b")
+  units.apply(sines("b"), fresh)
+  units.advance(3)
+  units.apply(sines("b c"), fresh)
+  expect units.get(id_of("a")) == "old a" and units.size() == 3
+  units.advance(1)
+  expect units.get(id_of("a")) is none and units.size() == 2
+}
+
+test "a unit that returns has its old state only if it was still fading" {
+  var units = playing("a", capacity: 1)
+  away = each(0..6)
+  units.apply(sines(""), fresh)
+  units.advance(away)
+  units.apply(sines("a"), fresh)
+  units.advance(100)
+  expect units.get(id_of("a")) == if away < 4 { "old a" } else { "new sine" }
+}
+
+test "a removed unit isn't matched with the newcomer that took its slot in the same edit" {
+  var units = playing("a", capacity: 2)
+  units.apply(sines(""), fresh)
+  units.advance(4)
+  units.apply(sines("b a"), fresh)
+  write(edit units, id_of("b"), "b's own")
+  expect units.get(id_of("a")) == "new sine" and units.size() == 2
+}
+
+test "an edit that won't fit starts nothing and fades nothing" {
+  var units = playing("a b", capacity: 3)
+  expect units.apply(sines("c a d"), _ => panic("nothing should start")) fails NoRoom {
+    needed: 4,
+    capacity: 3,
+    fits_after_fades: false,
+  }
+
+  units.advance(100)
+  expect units.get(id_of("a")) == "old a" and units.get(id_of("b")) == "old b"
+  expect units.get(id_of("c")) is none and units.size() == 2
+}
+
+test "a refusal says if waiting would help" {
+  var units = playing("a b", capacity: 2)
+  units.apply(sines("a"), fresh)
+  expect units.apply(sines("a c"), fresh) fails NoRoom { fits_after_fades: true, .. }
+  units.advance(4)
+  expect units.apply(sines("a c"), fresh) succeeds
+}
+
+test "a table with no slots accepts only silence" {
+  var units = playing("", capacity: 0)
+  expect units.capacity() == 0
+  expect units.apply(sines("a"), fresh) fails NoRoom { needed: 1, .. }
+}
+
+expect "{NoRoom { needed: 3, capacity: 2, fits_after_fades: true }}"
+  == "the edit needs 3 slots and the table has 2: wait for the fades to end"
