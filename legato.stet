@@ -8,6 +8,7 @@ import ./core/patches
 import ./core/paths
 import ./core/roster
 import ./core/tables
+import ./core/voices
 
 pub type UnitPath = paths.UnitPath
 pub type UnitId = paths.UnitId
@@ -19,6 +20,7 @@ pub type Table<S: Sound, State: Owned> = tables.Table<S, State>
 pub type Capacity = index.Capacity
 pub type Frames = fades.Frames
 pub type NoRoom = roster.NoRoom
+pub type Voice = voices.Voice
 
 // Where every path starts, as in `root.named("drums").at(0)`.
 pub const root: paths.UnitPath = paths.root

@@ -5,6 +5,7 @@ import ./index { Capacity, Slot }
 import ./patches { Patch, Sound }
 import ./paths { UnitId }
 import ./roster { NoRoom, Roster }
+import ./voices { Voice }
 
 type Occupant<S: Sound, State: Owned> { sound: S, state: State }
 
@@ -46,10 +47,29 @@ pub fn Table.apply(edit self, patch: Patch<S>, start: fn(S) -> State) fails NoRo
 // The state of a unit that's playing or fading. It isn't a copy, so it can be changed in place.
 pub fn Table.get(self, id: UnitId) -> edit State? { @occupant(try @roster.find(id)).state }
 
+// How to play a unit in the coming block, or none if it's neither playing nor fading.
+pub fn Table.voice(self, id: UnitId) -> Voice? { @voice_in(try @roster.find(id)) }
+
+// Calls `play` once for each unit that's playing or fading. A fading unit has the sound that it was
+// last declared with.
+pub fn Table.each(edit self, play: fn(Voice, S, edit State)) {
+  for rank in 0..@roster.size {
+    slot = @roster.ranking[rank]
+    voice = @voice_in(slot)
+    edit occupant = @occupant(slot)
+    play(voice, occupant.sound, edit occupant.state)
+  }
+}
+
 // Call this after each audio block. It moves the fades on, and removes the units that have gone
 // silent.
 pub fn Table.advance(edit self, frames: Frames) { @roster.advance(frames) }
 
 fn Table.occupant(self, slot: Slot) -> edit Occupant<S, State> {
   @occupants[slot] else panic("each unit on the roster has been started")
+}
+
+fn Table.voice_in(self, slot: Slot) -> Voice {
+  unit = @roster.units[slot]
+  Voice.new(unit.node.id, unit.fade, block_start: @roster.now)
 }

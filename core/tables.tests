@@ -103,3 +103,37 @@ test "a table with no slots accepts only silence" {
 
 expect "{NoRoom { needed: 3, capacity: 2, fits_after_fades: true }}"
   == "the edit needs 3 slots and the table has 2: wait for the fades to end"
+
+fn gains(units: Toys, name: Str) -> List<F32> {
+  voice = units.voice(id_of(name)) else panic("the unit should be in the table")
+  List.filled_by(5, frame => voice.gain(frame))
+}
+
+test "an edit fades newcomers in and vanished units out, and leaves the rest alone" {
+  var units = playing("a b")
+  units.apply(sines("b c"), fresh)
+  expect gains(units, "a") == [1.0, 0.75, 0.5, 0.25, 0.0]
+  expect gains(units, "b") == [1.0, 1.0, 1.0, 1.0, 1.0]
+  expect gains(units, "c") == [0.0, 0.5, 1.0, 1.0, 1.0]
+}
+
+test "a fade that's turned around goes on from the gain that it had reached" {
+  var units = playing("a")
+  units.apply(sines(""), fresh)
+  units.advance(2)
+  units.apply(sines("a"), fresh)
+  expect gains(units, "a") == [0.5, 0.75, 1.0, 1.0, 1.0]
+  units.advance(1)
+  units.apply(sines(""), fresh)
+  expect gains(units, "a") == [0.75, 0.5625, 0.375, 0.1875, 0.0]
+}
+
+test "each unit is played with its latest sound, even while it fades" {
+  var units = playing("a"), patch = sines("")
+  _ = patch.add(Toy { ..sine, knob: 7 }, "a")
+  units.apply(patch, fresh)
+  units.apply(sines("b"), fresh)
+  units.each((voice, toy, edit state) => state.add(" at {toy.knob}, {voice.is_fading_out()}"))
+  expect units.get(id_of("a")) == "old a at 7, true"
+  expect units.get(id_of("b")) == "new sine at 0, false"
+}
