@@ -1,0 +1,175 @@
+// Compares the table with a plain version that's written from the spec. That one spells out its
+// paths, searches a list, and moves each fade a frame at a time.
+
+import legato { NoRoom, Patch, Sound, Table, UnitId }
+import random
+
+const fade_in = 3
+const fade_out = 5
+
+type Kind = sine | echo
+data Toy { kind: Kind, knob: u8 }
+
+Toy is Sound {
+  fn kind(self) -> Int { Int(@kind) }
+}
+
+// `born` is the step that started the unit, and `heard` has a line for each block that it played.
+data State { kind: Kind, born: Int, heard: Text = "" }
+
+// With so few names, one patch often has much in common with the last.
+type Name = a | b | c
+
+// `parent` picks one of the earlier lines, or the top.
+data Line { toy: Toy, name: Name?, parent: u8 }
+type BlockSize = Int where 0 <= it <= 6
+type Step = evaluate(List<Line>) | play(BlockSize)
+
+// The model only carries the id so that the test can ask the table about the same unit.
+data Declared { path: Text, parent: Text, toy: Toy, id: UnitId }
+
+data PlainUnit {
+  declared: Declared,
+  state: State,
+  is_leaving: Bool = false,
+  gain: F64 = 0.0,
+  frames_left: Int = fade_in,
+}
+
+fn is_same(a: Declared, b: Declared) -> Bool { a.path == b.path and a.toy.kind == b.toy.kind }
+
+fn plain_edit(units: [PlainUnit], patch: [Declared], step: Int) -> List<PlainUnit> {
+  var next = patch.map(
+    declared => match units.first_where(unit => is_same(unit.declared, declared)) {
+      none => PlainUnit { declared, state: State { kind: declared.toy.kind, born: step } }
+      some(unit) if unit.is_leaving => {
+        PlainUnit { ..unit, declared, is_leaving: false, frames_left: fade_in }
+      }
+      some(unit) => PlainUnit { ..unit, declared }
+    }
+  )
+
+  for unit in units {
+    if patch.any(declared => is_same(unit.declared, declared)) { continue }
+    frames_left = if unit.is_leaving { unit.frames_left } else { fade_out }
+    next.push(PlainUnit { ..unit, is_leaving: true, frames_left })
+  }
+
+  next
+}
+
+fn plain_frame(edit units: List<PlainUnit>) {
+  for edit unit in units {
+    if unit.frames_left == 0 { continue }
+    target = if unit.is_leaving { 0.0 } else { 1.0 }
+    unit.gain += (target - unit.gain) / F64(unit.frames_left)
+    unit.frames_left -= 1
+  }
+
+  units.retain(unit => not unit.is_leaving or unit.frames_left > 0)
+}
+
+fn declare(lines: [Line]) -> (Patch<Toy>, List<Declared>) {
+  var patch = Patch<Toy>.new(), all = List<Declared>()
+  for line in lines {
+    inside = all.get(Int(line.parent) % (all.size + 2))
+    parent: Text = inside?.path else ""
+    var position = 0
+    while all.any(other => other.path == "{parent}/{position}") { position += 1 }
+    path = if line.name is some(name) { "{parent}/{name}" } else { "{parent}/{position}" }
+
+    if all.any(other => other.path == path) {
+      expect patch.add(line.toy, line.name?.name, inside?.id) fails :duplicate_name(_)
+    } else {
+      id = patch.add(line.toy, line.name?.name, inside?.id)
+      all.push(Declared { path, parent, toy: line.toy, id })
+    }
+  }
+
+  (patch, all)
+}
+
+// `paths` has every unit that was ever declared, even in an edit that was refused.
+type Both { real: Table<Toy, State>, plain: List<PlainUnit> = [], paths: Map<UnitId, Text> = Map() }
+
+fn Both.evaluate(edit self, lines: [Line], step: Int) {
+  (patch, declared) = declare(lines)
+  for unit in declared { @paths[unit.id] = unit.path }
+  next = plain_edit(@plain, declared, step)
+  capacity = @real.capacity()
+  if next.size <= capacity {
+    @real.apply(patch, toy => State { kind: toy.kind, born: step })
+    @plain = next
+  } else {
+    later = plain_edit(@plain.filter(unit => not unit.is_leaving), declared, step)
+    @real.apply(patch, _ => panic("a refused edit started a unit")) catch refusal {
+      expect refusal
+        == NoRoom { needed: next.size, capacity, fits_after_fades: later.size <= capacity }
+      return
+    }
+
+    panic("an edit that doesn't fit was accepted")
+  }
+}
+
+fn Both.play(edit self, frames: BlockSize) {
+  var played = 0
+  @real.each((voice, toy, edit state) => {
+    state.heard.add("{@paths.get(voice.id) else "a stranger"} {toy.kind} {toy.knob}\n")
+    played += 1
+  })
+
+  expect played == @plain.size
+  @real.advance(frames)
+
+  for edit unit in @plain {
+    unit.state.heard.add("{unit.declared.path} {unit.state.kind} {unit.declared.toy.knob}\n")
+  }
+
+  for _ in 0..frames { plain_frame(edit @plain) }
+}
+
+fn Both.expect_agreement(self) {
+  expect @real.size() == @plain.size
+  expect @paths.count((id, _) => @real.get(id) is not none) == @plain.size
+  for unit in @plain {
+    expect @real.get(unit.declared.id) == unit.state
+    voice = @real.voice(unit.declared.id) else panic("a unit has no voice")
+    expect voice.is_fading_out() == unit.is_leaving
+    expect (F64(voice.gain(0)) - unit.gain).abs() < 1e-6
+  }
+}
+
+fn perform(capacity: u8, steps: [Step]) {
+  var both = Both { real: Table.new(capacity, fade_in, fade_out) }
+  for number, step in steps {
+    match step {
+      :evaluate(lines) => both.evaluate(lines, number)
+      :play(frames) => both.play(frames)
+    }
+
+    both.expect_agreement()
+  }
+}
+
+test "the table agrees with the plain version" (capacity: u8, steps: List<Step>) {
+  perform(capacity, steps)
+}
+
+fn random_line(edit rng: random.Rng) -> Line {
+  Line {
+    toy: Toy { kind: Kind.all[rng.below(2)], knob: u8(rng.below(256)) },
+    name: Name.all.get(rng.below(5)),
+    parent: u8(rng.below(256)),
+  }
+}
+
+// Generated lists are short, and seldom reuse a slot many times.
+test "they agree through a long set in a crowded table" {
+  capacity: u8 = each(1, 3, 6, 10, 16, 40)
+  var rng = random.new(capacity)
+  perform(capacity, List.filled_by(600, _ => {
+    if rng.below(2) == 0 { return Step.play(rng.below(5)) }
+    Step.evaluate(List.filled_by(rng.below(9), _ => random_line(edit rng)))
+  }))
+}
