@@ -9,6 +9,7 @@ import ./core/paths
 import ./core/roster
 import ./core/tables
 import ./core/voices
+import ./core/wiring
 
 pub type UnitPath = paths.UnitPath
 pub type UnitId = paths.UnitId
@@ -24,3 +25,6 @@ pub type Voice = voices.Voice
 
 // Where every path starts, as in `root.named("drums").at(0)`.
 pub const root: paths.UnitPath = paths.root
+
+// The bus that holds the whole patch's sound once every unit has played.
+pub const master_bus: u32 = wiring.master_bus

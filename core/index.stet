@@ -36,6 +36,16 @@ internal fn SlotIndex.find(self, id: UnitId, id_in: fn(Slot) -> UnitId) -> Slot?
   if id_in(nearest) == id { nearest } else { none }
 }
 
+// Where the first unit with this path is among the entries, if any has it.
+internal fn SlotIndex.first_position(self, path: UnitPath, id_in: fn(Slot) -> UnitId) -> u32 {
+  bucket = bucket_of(path, @bucket_count)
+  start = @starts[bucket]
+  run = @entries[start..@starts[bucket + 1]]
+  if run.size == 1 { return start }
+  lowest = UnitId { path, kind: Int.min_value() }
+  start + u32(run.partition_point(slot => is_before(id_in(slot), lowest)))
+}
+
 // Replaces all the entries with these slots, whose ids must all differ.
 internal fn SlotIndex.rebuild(edit self, slots: [Slot], id_in: fn(Slot) -> UnitId) {
   @bucket_count = buckets_for(slots.size)

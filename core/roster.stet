@@ -3,7 +3,7 @@
 import ./fades { Fade, Frames }
 import ./index { Capacity, Slot, SlotIndex }
 import ./patches { Node }
-import ./paths { UnitId, root }
+import ./paths { UnitId, UnitPath, root }
 
 // What the latest edit made of a unit.
 internal type Fate = started | kept | vanished
@@ -49,18 +49,25 @@ internal fn Roster.new(capacity: Capacity, fade_in: Frames, fade_out: Frames) ->
   }
 }
 
+internal fn Roster.is_vacant(self, slot: Slot) -> Bool { @units[slot].fade.has_died_away(@now) }
+
 // Finds a unit that's playing or fading.
 internal fn Roster.find(self, id: UnitId) -> Slot? {
   slot = try @index.find(id, indexed => @units[indexed].node.id)
 
   // A unit that has been removed stays in the index until the next edit.
-  if @units[slot].fade.has_died_away(@now) { none } else { slot }
+  if @is_vacant(slot) { none } else { slot }
+}
+
+// Just after an edit, this gives each path on the roster a different number below `size`.
+internal fn Roster.path_number(self, path: UnitPath) -> u32 {
+  @index.first_position(path, slot => @units[slot].node.id)
 }
 
 // Lets time pass, and vacates the slots of all the units whose fades have ended.
 internal fn Roster.advance(edit self, frames: Frames) {
   @now += frames
-  @size = @ranking[..@size].partition_point(slot => not @units[slot].fade.has_died_away(@now))
+  @size = @ranking[..@size].partition_point(slot => not @is_vacant(slot))
 }
 
 // Makes `nodes` the patch that's playing. Afterward, nodes[i] is in the slot ranking[i].

@@ -6,12 +6,17 @@ import ./patches { Patch, Sound }
 import ./paths { UnitId }
 import ./roster { NoRoom, Roster }
 import ./voices { Voice }
+import ./wiring { Wiring }
 
 type Occupant<S: Sound, State: Owned> { sound: S, state: State }
 
 // All of a table's own memory is allocated when it's made. A unit's state is never moved or copied
 // while the unit plays or fades.
-pub type Table<S: Sound, State: Owned> { roster: Roster, occupants: List<Occupant<S, State>?> }
+pub type Table<S: Sound, State: Owned> {
+  roster: Roster,
+  wiring: Wiring,
+  occupants: List<Occupant<S, State>?>,
+}
 
 // Makes a table with nothing playing. Fading units need slots too, so to replace one whole patch
 // with another, the capacity has to cover both. With a `fade_in` of 0, units start at full gain.
@@ -20,6 +25,7 @@ pub fn Table.new(capacity: Capacity, fade_in: Frames, fade_out: Frames) -> Table
 
   Table {
     roster: Roster.new(capacity, fade_in, fade_out),
+    wiring: Wiring.new(capacity),
     occupants: List.filled_by(capacity, _ => none),
   }
 }
@@ -29,11 +35,16 @@ pub fn Table.capacity(self) -> Size { @roster.units.size }
 // How many units are playing or fading.
 pub fn Table.size(self) -> Size { @roster.size }
 
+// Every voice's buses are numbered below this. It changes only at an edit, and is at most one more
+// than the capacity.
+pub fn Table.bus_count(self) -> Size { @wiring.size + 1 }
+
 // Replaces the running patch. A unit whose path and kind are already here, even fading, keeps its
 // state and takes the new sound. Any other gets its state from `start`, and those that the patch
 // leaves out begin to fade. If that wouldn't all fit, nothing changes, and `start` isn't called.
 pub fn Table.apply(edit self, patch: Patch<S>, start: fn(S) -> State) fails NoRoom {
   @roster.admit(patch.nodes)
+  @wiring.rebuild(@roster)
   for at, sound in patch.sounds {
     slot = @roster.ranking[at]
     if @roster.units[slot].fate is :started {
@@ -50,11 +61,12 @@ pub fn Table.get(self, id: UnitId) -> edit State? { @occupant(try @roster.find(i
 // How to play a unit in the coming block, or none if it's neither playing nor fading.
 pub fn Table.voice(self, id: UnitId) -> Voice? { @voice_in(try @roster.find(id)) }
 
-// Calls `play` once for each unit that's playing or fading. A fading unit has the sound that it was
-// last declared with.
+// Calls `play` once for each unit that's playing or fading, after all the units that feed it. A
+// fading unit has the sound that it was last declared with.
 pub fn Table.each(edit self, play: fn(Voice, S, edit State)) {
-  for rank in 0..@roster.size {
-    slot = @roster.ranking[rank]
+  for at in 0..@wiring.size {
+    slot = @wiring.order[at]
+    if @roster.is_vacant(slot) { continue }
     voice = @voice_in(slot)
     edit occupant = @occupant(slot)
     play(voice, occupant.sound, edit occupant.state)
@@ -71,5 +83,5 @@ fn Table.occupant(self, slot: Slot) -> edit Occupant<S, State> {
 
 fn Table.voice_in(self, slot: Slot) -> Voice {
   unit = @roster.units[slot]
-  Voice.new(unit.node.id, unit.fade, block_start: @roster.now)
+  Voice.new(unit.node.id, @wiring.buses[slot], unit.fade, block_start: @roster.now)
 }

@@ -1,4 +1,5 @@
 import ./toys { Toy, echo, id_of, sine, sines }
+import ./wiring { master_bus }
 
 // Here a unit's state is a text, which each test writes and looks for later.
 type Toys = Table<Toy, Text>
@@ -136,4 +137,17 @@ test "each unit is played with its latest sound, even while it fades" {
   units.each((voice, toy, edit state) => state.add(" at {toy.knob}, {voice.is_fading_out()}"))
   expect units.get(id_of("a")) == "old a at 7, true"
   expect units.get(id_of("b")) == "new sine at 0, false"
+}
+
+test "an effect and the one that replaces it both hear a fading child" {
+  var units = playing(""), before = sines(""), after = sines(""), voices = List<Voice>()
+  child = before.add(sine, inside: before.add(echo, "space"))
+  _ = after.add(sine, "space")
+  units.apply(before, fresh)
+  units.apply(after, fresh)
+
+  units.each((voice, _, _) => voices.push(voice))
+  [first, second, third] = voices else panic("there should be three units")
+  expect first.id == child and first.output == second.input and first.output == third.input
+  expect second.output == master_bus and third.output == master_bus
 }

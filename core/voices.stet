@@ -2,12 +2,20 @@
 
 import ./fades { Fade, Frames }
 import ./paths { UnitId }
+import ./wiring { Buses }
 
-// A voice is only good until the table's next `advance` or `apply`.
-pub type Voice { pub readonly id: UnitId, fade: Fade, block_start: Int }
+// The unit reads what its children made from the bus `input`, and adds its own sound to the bus
+// `output`. A voice is only good until the table's next `advance` or `apply`.
+pub type Voice {
+  pub readonly id: UnitId,
+  pub readonly input: u32,
+  pub readonly output: u32,
+  fade: Fade,
+  block_start: Int,
+}
 
-internal fn Voice.new(id: UnitId, fade: Fade, block_start: Int) -> Voice {
-  Voice { id, fade, block_start }
+internal fn Voice.new(id: UnitId, buses: Buses, fade: Fade, block_start: Int) -> Voice {
+  Voice { id, input: buses.input, output: buses.output, fade, block_start }
 }
 
 // What to multiply the unit's output by, from 0 to 1, at this frame of the block.

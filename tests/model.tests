@@ -1,7 +1,7 @@
 // Compares the table with a plain version that's written from the spec. That one spells out its
 // paths, searches a list, and moves each fade a frame at a time.
 
-import legato { NoRoom, Patch, Sound, Table, UnitId }
+import legato { NoRoom, Patch, Sound, Table, UnitId, master_bus }
 import random
 
 const fade_in = 3
@@ -69,6 +69,12 @@ fn plain_frame(edit units: List<PlainUnit>) {
   units.retain(unit => not unit.is_leaving or unit.frames_left > 0)
 }
 
+// Each unit passes on what it hears, plus its knob.
+fn plain_input(units: [PlainUnit], path: Str) -> Int {
+  children = units.filter(unit => unit.declared.parent == path).map(unit => unit.declared)
+  children.sum(child => plain_input(units, child.path) + child.toy.knob)
+}
+
 fn declare(lines: [Line]) -> (Patch<Toy>, List<Declared>) {
   var patch = Patch<Toy>.new(), all = List<Declared>()
   for line in lines {
@@ -113,24 +119,29 @@ fn Both.evaluate(edit self, lines: [Line], step: Int) {
 }
 
 fn Both.play(edit self, frames: BlockSize) {
-  var played = 0
+  var played = 0, buses = List.filled(@real.bus_count(), 0)
   @real.each((voice, toy, edit state) => {
-    state.heard.add("{@paths.get(voice.id) else "a stranger"} {toy.kind} {toy.knob}\n")
+    input = buses[voice.input]
+    state.heard.add("{@paths.get(voice.id) else "a stranger"} {toy.kind} {toy.knob} {input}\n")
+    buses[voice.output] += input + toy.knob
     played += 1
   })
 
   expect played == @plain.size
+  expect buses[master_bus] == plain_input(@plain, "")
   @real.advance(frames)
 
-  for edit unit in @plain {
-    unit.state.heard.add("{unit.declared.path} {unit.state.kind} {unit.declared.toy.knob}\n")
+  inputs = @plain.map(unit => plain_input(@plain, unit.declared.path))
+  for at, edit unit in @plain {
+    toy = unit.declared.toy
+    unit.state.heard.add("{unit.declared.path} {toy.kind} {toy.knob} {inputs[at]}\n")
   }
 
   for _ in 0..frames { plain_frame(edit @plain) }
 }
 
 fn Both.expect_agreement(self) {
-  expect @real.size() == @plain.size
+  expect @real.size() == @plain.size and @real.bus_count() <= @real.capacity() + 1
   expect @paths.count((id, _) => @real.get(id) is not none) == @plain.size
   for unit in @plain {
     expect @real.get(unit.declared.id) == unit.state

@@ -1,0 +1,48 @@
+// Keeps the shape of the tree, so that a fading unit goes on feeding its parent after the patch
+// that declared it has gone.
+//
+// Each path has a numbered bus, which the units just below it add to. Since a bus belongs to a path
+// and not to a unit, an effect that's fading hears the same input as the one that replaces it.
+
+import ./index { Capacity, Slot, group_slots }
+import ./roster { Roster }
+
+// The bus that the top units add to.
+pub const master_bus: u32 = 0
+
+internal data Buses { input: u32, output: u32 }
+
+// order[..size] has the units that were on the roster at the last edit, with the deepest first.
+internal type Wiring {
+  internal readonly order: List<Slot>,
+  internal readonly size: Size = 0,
+  internal readonly buses: List<Buses>,
+  level_starts: List<u32>,
+}
+
+internal fn Wiring.new(capacity: Capacity) -> Wiring {
+  Wiring {
+    order: List.filled(capacity, Slot(0)),
+    buses: List.filled(capacity, Buses { input: master_bus, output: master_bus }),
+    level_starts: List.filled(capacity + 1, u32(0)),
+  }
+}
+
+// No unit outlasts the last one at its parent's path. So every parent has a bus, and every depth is
+// less than the number of units.
+internal fn Wiring.rebuild(edit self, roster: Roster) {
+  slots = roster.ranking[..roster.size]
+  @size = slots.size
+  group_slots(
+    slots,
+    edit @order[..slots.size],
+    edit @level_starts[..slots.size + 1],
+    slot => slots.size - 1 - roster.units[slot].node.depth,
+  )
+
+  for slot in slots {
+    node = roster.units[slot].node
+    output = if node.depth == 0 { master_bus } else { 1 + roster.path_number(node.parent) }
+    @buses[slot] = Buses { input: 1 + roster.path_number(node.id.path), output }
+  }
+}
