@@ -16,6 +16,9 @@ pub type Table<S: Sound, State: Owned> {
   roster: Roster,
   wiring: Wiring,
   occupants: List<Occupant<S, State>?>,
+
+  // The slots that are ranked from the roster's size up to here still hold removed units' states.
+  occupied: Size = 0,
 }
 
 // Makes a table with nothing playing. Fading units need slots too, so to replace one whole patch
@@ -45,6 +48,7 @@ pub fn Table.bus_count(self) -> Size { @wiring.size + 1 }
 pub fn Table.apply(edit self, patch: Patch<S>, start: fn(S) -> State) fails NoRoom {
   @roster.admit(patch.nodes)
   @wiring.rebuild(@roster)
+  @occupied = max(@occupied, @roster.size)
   for at, sound in patch.sounds {
     slot = @roster.ranking[at]
     if @roster.units[slot].fate is :started {
@@ -76,6 +80,16 @@ pub fn Table.each(edit self, play: fn(Voice, S, edit State)) {
 // Call this after each audio block. It moves the fades on, and removes the units that have gone
 // silent.
 pub fn Table.advance(edit self, frames: Frames) { @roster.advance(frames) }
+
+// Hands back the state of one removed unit, so that its memory can be reused, or freed away from
+// the audio thread. Calling this is optional: a state that's left is dropped when `apply` needs its
+// slot.
+pub fn Table.reclaim(edit self) -> State? {
+  if @occupied == @roster.size { return none }
+  @occupied -= 1
+  removed = @occupants[@roster.ranking[@occupied]].take() else panic("the slot is still occupied")
+  take removed.state
+}
 
 fn Table.occupant(self, slot: Slot) -> edit Occupant<S, State> {
   @occupants[slot] else panic("each unit on the roster has been started")

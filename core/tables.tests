@@ -151,3 +151,15 @@ test "an effect and the one that replaces it both hear a fading child" {
   expect first.id == child and first.output == second.input and first.output == third.input
   expect second.output == master_bus and third.output == master_bus
 }
+
+test "each removed state is handed back once, unless a newcomer has taken its slot" {
+  var units = playing("a b c d")
+  for names in ["b c d", "c d", "d"] { units.apply(sines(names), fresh) }
+  expect units.reclaim() is none
+  units.advance(4)
+  units.apply(sines("d e"), fresh)
+  expect units.reclaim() == "old a"
+  expect units.reclaim() == "old b"
+  expect units.reclaim() is none
+  expect units.get(id_of("d")) == "old d" and units.get(id_of("e")) == "new sine"
+}

@@ -23,7 +23,7 @@ type Name = a | b | c
 // `parent` picks one of the earlier lines, or the top.
 data Line { toy: Toy, name: Name?, parent: u8 }
 type BlockSize = Int where 0 <= it <= 6
-type Step = evaluate(List<Line>) | play(BlockSize)
+type Step = evaluate(List<Line>) | play(BlockSize) | reclaim
 
 // The model only carries the id so that the test can ask the table about the same unit.
 data Declared { path: Text, parent: Text, toy: Toy, id: UnitId }
@@ -58,12 +58,13 @@ fn plain_edit(units: [PlainUnit], patch: [Declared], step: Int) -> List<PlainUni
   next
 }
 
-fn plain_frame(edit units: List<PlainUnit>) {
+fn plain_frame(edit units: List<PlainUnit>, edit removed: List<State>) {
   for edit unit in units {
     if unit.frames_left == 0 { continue }
     target = if unit.is_leaving { 0.0 } else { 1.0 }
     unit.gain += (target - unit.gain) / F64(unit.frames_left)
     unit.frames_left -= 1
+    if unit.is_leaving and unit.frames_left == 0 { removed.push(unit.state) }
   }
 
   units.retain(unit => not unit.is_leaving or unit.frames_left > 0)
@@ -96,7 +97,12 @@ fn declare(lines: [Line]) -> (Patch<Toy>, List<Declared>) {
 }
 
 // `paths` has every unit that was ever declared, even in an edit that was refused.
-type Both { real: Table<Toy, State>, plain: List<PlainUnit> = [], paths: Map<UnitId, Text> = Map() }
+type Both {
+  real: Table<Toy, State>,
+  plain: List<PlainUnit> = [],
+  removed: List<State> = [],
+  paths: Map<UnitId, Text> = Map(),
+}
 
 fn Both.evaluate(edit self, lines: [Line], step: Int) {
   (patch, declared) = declare(lines)
@@ -137,7 +143,14 @@ fn Both.play(edit self, frames: BlockSize) {
     unit.state.heard.add("{unit.declared.path} {toy.kind} {toy.knob} {inputs[at]}\n")
   }
 
-  for _ in 0..frames { plain_frame(edit @plain) }
+  for _ in 0..frames { plain_frame(edit @plain, edit @removed) }
+}
+
+fn Both.reclaim(edit self) {
+  state = @real.reclaim() else return
+  @removed.remove(
+    @removed.find(state) else panic("that state is in use, or was handed back already")
+  )
 }
 
 fn Both.expect_agreement(self) {
@@ -157,6 +170,7 @@ fn perform(capacity: u8, steps: [Step]) {
     match step {
       :evaluate(lines) => both.evaluate(lines, number)
       :play(frames) => both.play(frames)
+      :reclaim => both.reclaim()
     }
 
     both.expect_agreement()
@@ -180,6 +194,7 @@ test "they agree through a long set in a crowded table" {
   capacity: u8 = each(1, 3, 6, 10, 16, 40)
   var rng = random.new(capacity)
   perform(capacity, List.filled_by(600, _ => {
+    if rng.below(5) == 0 { return Step.reclaim }
     if rng.below(2) == 0 { return Step.play(rng.below(5)) }
     Step.evaluate(List.filled_by(rng.below(9), _ => random_line(edit rng)))
   }))
