@@ -1,0 +1,110 @@
+// A small synthesizer, which keeps all of its state in a legato table.
+
+import legato { Patch, Sound, Table, master_bus }
+import math { tau }
+
+pub const sample_rate = 48_000
+pub const block_size = 128
+
+pub type Block = [F32; block_size]
+
+// Pitches are MIDI note numbers.
+pub type Unit = drone(Drone) | pluck(Pluck) | lowpass(Lowpass) | echo(Echo)
+
+pub data Drone { pitch: Int }
+pub data Pluck { pitches: List<Int>, note_frames: Int } where pitches.size > 0 and note_frames > 0
+pub data Lowpass { cutoff_hz: F64 }
+pub data Echo { delay_frames: Int, feedback: F32 } where delay_frames > 0
+
+pub Unit is Sound {
+  fn kind(self) -> Int {
+    match self {
+      :drone(_) => 0
+      :pluck(_) => 1
+      :lowpass(_) => 2
+      // An echo can't use a tape of another length, so each length is a kind of its own.
+      :echo(echo) => -echo.delay_frames
+    }
+  }
+}
+
+type State = phase(F64) | playhead(Int) | level(F32) | tape(Tape)
+data Tape { samples: List<F32>, at: Int = 0 }
+
+fn start(unit: Unit) -> State {
+  match unit {
+    :drone(_) => :phase(0.0)
+    :pluck(_) => :playhead(0)
+    :lowpass(_) => :level(0.0)
+    :echo(echo) => :tape(Tape { samples: List.filled(echo.delay_frames, F32(0)) })
+  }
+}
+
+pub type Synth { units: Table<Unit, State>, buses: List<Block> }
+
+pub fn Synth.new(capacity: legato.Capacity) -> Synth {
+  Synth {
+    units: Table.new(capacity, fade_in: sample_rate / 4, fade_out: sample_rate / 4),
+    buses: List.filled(capacity + 1, [F32(0); block_size]),
+  }
+}
+
+pub fn Synth.evaluate(edit self, patch: Patch<Unit>) { @units.apply(patch, start) }
+
+// This is what an audio callback would call.
+pub fn Synth.next_block(edit self) -> Block {
+  claim never allocates
+  claim never frees
+
+  for edit bus in @buses[..@units.bus_count()] { bus.fill(0.0) }
+  @units.each((voice, unit, edit state) => {
+    for frame in 0..block_size {
+      sample = next_sample(unit, edit state, @buses[voice.input][frame])
+      @buses[voice.output][frame] += sample * voice.gain(frame)
+    }
+  })
+
+  @units.advance(block_size)
+  @buses[master_bus]
+}
+
+fn next_sample(unit: Unit, edit state: State, input: F32) -> F32 {
+  match edit state {
+    :phase(phase) if unit is :drone(drone) => drone.play(edit phase)
+    :playhead(playhead) if unit is :pluck(pluck) => pluck.play(edit playhead)
+    :level(level) if unit is :lowpass(lowpass) => lowpass.play(edit level, input)
+    :tape(tape) if unit is :echo(echo) => echo.play(edit tape, input)
+    else => panic("state never passes between kinds of unit")
+  }
+}
+
+fn Drone.play(self, edit phase: F64) -> F32 {
+  phase += radians_per_frame(@pitch)
+  if phase >= tau { phase -= tau }
+  F32(0.15 * (phase + 1.2 * phase.sin()).sin())
+}
+
+fn Pluck.play(self, edit playhead: Int) -> F32 {
+  pitch = @pitches[playhead / @note_frames % @pitches.size]
+  age = F64(playhead % @note_frames)
+  playhead += 1
+  loudness = min(age / 200.0, 1.0) * (1.0 - age / F64(@note_frames)).powi(3)
+  phase = age * radians_per_frame(pitch)
+  F32(0.25 * loudness * (phase + loudness * phase.sin()).sin())
+}
+
+fn Lowpass.play(self, edit level: F32, input: F32) -> F32 {
+  level += (input - level) * F32(1.0 - (-tau * @cutoff_hz / F64(sample_rate)).exp())
+  level
+}
+
+fn Echo.play(self, edit tape: Tape, input: F32) -> F32 {
+  output = input + @feedback * tape.samples[tape.at]
+  tape.samples[tape.at] = output
+  tape.at = (tape.at + 1) % tape.samples.size
+  output
+}
+
+fn radians_per_frame(pitch: Int) -> F64 {
+  tau * 440.0 * F64(2).pow(F64(pitch - 69) / 12.0) / F64(sample_rate)
+}
