@@ -1,0 +1,67 @@
+// Runs patches that are far wider and deeper than a performer's through a table that they fill.
+
+import legato { NoRoom, Patch, Sound, Table, UnitId, master_bus }
+
+const size = 200_000
+
+data Tally { kind: Int }
+
+Tally is Sound {
+  fn kind(self) -> Int { @kind }
+}
+
+type Shape = wide | deep
+
+fn declare(shape: Shape, kind: Int) -> Patch<Tally> {
+  var patch = Patch<Tally>.new(), parent: UnitId? = none
+  for _ in 0..size {
+    id = patch.add(Tally { kind }, inside: parent)
+    if shape is :deep { parent = id }
+  }
+
+  patch
+}
+
+// Each unit counts the blocks that it has played. Returns the total of the counts that reach the
+// master bus from the units that aren't fading out.
+fn play_block(edit units: Table<Tally, Int>) -> Int {
+  var buses = List.filled(units.bus_count(), 0)
+  units.each((voice, _, edit blocks) => {
+    blocks += 1
+    if not voice.is_fading_out() { buses[voice.output] += buses[voice.input] + blocks }
+  })
+
+  units.advance(128)
+  buses[master_bus]
+}
+
+fn confirm(holds: Bool, rule: Str) {
+  if not holds { panic("it isn't true that {rule}") }
+}
+
+fn is_refused(edit units: Table<Tally, Int>, patch: Patch<Tally>) -> Bool {
+  units.apply(patch, _ => 0) catch NoRoom(_) { return true }
+  false
+}
+
+fn main() {
+  for shape in Shape.all {
+    var units = Table<Tally, Int>.new(2 * size, fade_in: 0, fade_out: 256)
+    first = declare(shape, kind: 0)
+    units.apply(first, _ => 0)
+    confirm(play_block(edit units) == size, "every unit is heard")
+
+    units.apply(declare(shape, kind: 1), _ => 0)
+    confirm(is_refused(edit units, declare(shape, kind: 2)), "a third patch is refused")
+    confirm(play_block(edit units) == size, "another kind starts afresh")
+
+    units.apply(first, _ => 0)
+    confirm(play_block(edit units) == 3 * size, "units that return keep their state")
+    confirm(units.size() == 2 * size, "the others are still fading")
+
+    units.advance(128)
+    var reclaimed = 0
+    while units.reclaim() is some(blocks) { reclaimed += blocks }
+    confirm(units.size() == size and reclaimed == 2 * size, "they're all removed in one block")
+  }
+}
