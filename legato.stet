@@ -21,6 +21,7 @@ pub type Table<S: Sound, State: Owned> = tables.Table<S, State>
 pub type Capacity = index.Capacity
 pub type Frames = fades.Frames
 pub type NoRoom = roster.NoRoom
+pub type Occupant<S: Sound, State: Owned> = tables.Occupant<S, State>
 pub type Voice = voices.Voice
 
 // Where every path starts, as in `root.named("drums").at(0)`.

@@ -1,14 +1,15 @@
 // Keeps each unit's sound and state, in the slot that the roster gives it.
 
+import cost
 import ./fades { Frames }
-import ./index { Capacity, Slot }
+import ./index { Capacity, Slot, max_search_steps }
 import ./patches { Patch, Sound }
 import ./paths { UnitId }
 import ./roster { NoRoom, Roster }
 import ./voices { Voice }
 import ./wiring { Wiring }
 
-type Occupant<S: Sound, State: Owned> { sound: S, state: State }
+pub data Occupant<S: Sound, State: Owned> { sound: S, state: State }
 
 // All of a table's own memory is allocated when it's made. A unit's state is never moved or copied
 // while the unit plays or fades.
@@ -46,6 +47,8 @@ pub fn Table.bus_count(self) -> Size { @wiring.size + 1 }
 // state and takes the new sound. Any other gets its state from `start`, and those that the patch
 // leaves out begin to fade. If that wouldn't all fit, nothing changes, and `start` isn't called.
 pub fn Table.apply(edit self, patch: Patch<S>, start: fn(S) -> State) fails NoRoom {
+  claim if fails { identical(self, old self) }
+
   @roster.admit(patch.nodes)
   @wiring.rebuild(@roster)
   @occupied = max(@occupied, @roster.size)
@@ -63,7 +66,14 @@ pub fn Table.apply(edit self, patch: Patch<S>, start: fn(S) -> State) fails NoRo
 pub fn Table.get(self, id: UnitId) -> edit State? { @occupant(try @roster.find(id)).state }
 
 // How to play a unit in the coming block, or none if it's neither playing nor fading.
-pub fn Table.voice(self, id: UnitId) -> Voice? { @voice_in(try @roster.find(id)) }
+pub fn Table.voice(self, id: UnitId) -> Voice? {
+  claim never allocates
+  claim never frees
+  claim cost.steps() <= max_search_steps
+  claim if result is some(voice) { voice.id == id }
+
+  @voice_in(try @roster.find(id))
+}
 
 // Calls `play` once for each unit that's playing or fading, after all the units that feed it. A
 // fading unit has the sound that it was last declared with.
@@ -79,16 +89,23 @@ pub fn Table.each(edit self, play: fn(Voice, S, edit State)) {
 
 // Call this after each audio block. It moves the fades on, and removes the units that have gone
 // silent.
-pub fn Table.advance(edit self, frames: Frames) { @roster.advance(frames) }
+pub fn Table.advance(edit self, frames: Frames) {
+  claim never allocates
+  claim never frees
+  claim cost.steps() <= max_search_steps
 
-// Hands back the state of one removed unit, so that its memory can be reused, or freed away from
-// the audio thread. Calling this is optional: a state that's left is dropped when `apply` needs its
-// slot.
-pub fn Table.reclaim(edit self) -> State? {
+  @roster.advance(frames)
+}
+
+// Hands back the sound and state of one removed unit, so that their memory can be reused, or freed
+// away from the audio thread. This is optional: what's left is dropped when `apply` needs its slot.
+pub fn Table.reclaim(edit self) -> Occupant<S, State>? {
+  claim never allocates
+  claim never frees
+
   if @occupied == @roster.size { return none }
   @occupied -= 1
-  removed = @occupants[@roster.ranking[@occupied]].take() else panic("the slot is still occupied")
-  take removed.state
+  @occupants[@roster.ranking[@occupied]].take()
 }
 
 fn Table.occupant(self, slot: Slot) -> edit Occupant<S, State> {

@@ -158,8 +158,8 @@ test "each removed state is handed back once, unless a newcomer has taken its sl
   expect units.reclaim() is none
   units.advance(4)
   units.apply(sines("d e"), fresh)
-  expect units.reclaim() == "old a"
-  expect units.reclaim() == "old b"
+  expect units.reclaim()?.state == "old a"
+  expect units.reclaim()?.state == "old b"
   expect units.reclaim() is none
   expect units.get(id_of("d")) == "old d" and units.get(id_of("e")) == "new sine"
 }

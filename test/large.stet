@@ -61,7 +61,7 @@ fn main() {
 
     units.advance(128)
     var reclaimed = 0
-    while units.reclaim() is some(blocks) { reclaimed += blocks }
+    while units.reclaim() is some(removed) { reclaimed += removed.state }
     confirm(units.size() == size and reclaimed == 2 * size, "they're all removed in one block")
   }
 }

@@ -147,7 +147,7 @@ fn Both.play(edit self, frames: BlockSize) {
 }
 
 fn Both.reclaim(edit self) {
-  state = @real.reclaim() else return
+  state = @real.reclaim()?.state else return
   @removed.remove(
     @removed.find(state) else panic("that state is in use, or was handed back already")
   )
