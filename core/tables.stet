@@ -49,6 +49,13 @@ pub fn Table.bus_count(self) -> Size { @wiring.size + 1 }
 pub fn Table.apply(edit self, patch: Patch<S>, start: fn(S) -> State) fails NoRoom {
   claim if fails { identical(self, old self) }
 
+  // An edit changes no state but that of the units that it starts.
+  claim every slot, unit in @roster.units {
+    if unit.fate is not :started and (old @occupants).get(slot) is some(some(before)) {
+      @occupants.get(slot) is some(some(after)) and identical(after.state, before.state)
+    }
+  }
+
   @roster.admit(patch.nodes)
   @wiring.rebuild(@roster)
   @occupied = max(@occupied, @roster.size)
