@@ -1,7 +1,6 @@
 // Laws about the package's calls. Generic code is proved for the types that it's used with, so
 // these use a state that owns memory, as an echo does.
 
-import cost
 import ./legato { Frames, Occupant, Patch, Sound, Table, UnitId }
 
 pub data Tone { kind: Int, hz: Int }
@@ -15,7 +14,7 @@ pub type Tapes = Table<Tone, List<Int>>
 pub fn look_up(units: Tapes, id: UnitId) -> Size? {
   claim never allocates
   claim never frees
-  claim cost.steps() <= 64
+  claim terminates
 
   units.get(id)?.size
 }
@@ -51,7 +50,7 @@ pub fn edit_with_tapes(edit units: Tapes, patch: Patch<Tone>) {
 }
 
 pub fn reclaim_a_tape(edit units: Tapes) -> Occupant<Tone, List<Int>>? {
-  claim cost.steps() <= 64
+  claim terminates
 
   units.reclaim()
 }

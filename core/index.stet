@@ -12,9 +12,6 @@ pub type Capacity = Int where 0 <= it <= 0xffff_ffff
 
 internal type Slot = u32
 
-// No binary search takes more.
-internal const max_search_steps: Int = 64
-
 // Bucket b is entries[starts[b]..starts[b + 1]]. Both lists are sized for a full table, but the
 // number of buckets follows the number of units, so that a small patch is always quick to index.
 internal type SlotIndex { entries: List<Slot>, starts: List<u32>, bucket_count: Size }

@@ -33,3 +33,20 @@ test "a full index works with all of its units in one bucket" {
     expect index.position(ids, UnitId { ..id, kind: id.kind + 1 }) is none
   }
 }
+
+test "even in one bucket, a lookup reads no more ids than a binary search would" {
+  size = each(1, 2, 100, 4096)
+  ids = List.filled_by(size, n => UnitId { path: root.at(0), kind: 2 * n })
+  var index = SlotIndex.new(size)
+  index.hold(ids)
+  for kind in -1..2 * size {
+    var reads = 0
+    _ = index.find(UnitId { path: root.at(0), kind }, slot => {
+      reads += 1
+      ids[slot]
+    })
+
+    // One more read confirms the match.
+    expect reads <= u64(size).bit_width() + 1
+  }
+}

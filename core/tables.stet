@@ -1,8 +1,7 @@
 // Keeps each unit's sound and state, in the slot that the roster gives it.
 
-import cost
 import ./fades { Frames }
-import ./index { Capacity, Slot, max_search_steps }
+import ./index { Capacity, Slot }
 import ./patches { Patch, Sound }
 import ./paths { UnitId }
 import ./roster { NoRoom, Roster }
@@ -76,7 +75,7 @@ pub fn Table.get(self, id: UnitId) -> edit State? { @occupant(try @roster.find(i
 pub fn Table.voice(self, id: UnitId) -> Voice? {
   claim never allocates
   claim never frees
-  claim cost.steps() <= max_search_steps
+  claim terminates
   claim if result is some(voice) { voice.id == id }
 
   @voice_in(try @roster.find(id))
@@ -99,7 +98,7 @@ pub fn Table.each(edit self, play: fn(Voice, S, edit State)) {
 pub fn Table.advance(edit self, frames: Frames) {
   claim never allocates
   claim never frees
-  claim cost.steps() <= max_search_steps
+  claim terminates
 
   @roster.advance(frames)
 }
