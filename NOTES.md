@@ -15,3 +15,9 @@
 6. The table never makes the audio drop out: lookups and cleanup take bounded work, and never allocate.
 
 ## Other rules
+- Siblings can't share a name even if their kinds differ, since their children's paths would be the same. Names are compared byte for byte, and may be empty or of any length.
+- Fades are linear. A fade out always takes the whole of `fade_out`, even for a unit that hadn't finished fading in, and later edits don't restart it.
+- A unit that returns during its fade rises from the gain that it had reached, over `fade_in`. If that's 0, it jumps to full gain.
+- Each unit has its own gain, so when a whole branch comes or goes, the gains along it multiply. An echo's tail lasts no longer than its fade.
+- A unit that's moved to another parent has a new path, and so starts afresh.
+- A refusal says how many slots were needed, and whether waiting for the current fades would be enough.

@@ -1,3 +1,79 @@
 # legato
 
-A table keyed by hashed paths, which lets oscillators and echoes keep their state when a performer rewrites the running patch.
+A table keyed by hashed paths, which lets oscillators and echoes keep their state when a performer rewrites the running patch. Each evaluation declares a tree of units. The table matches them with the old ones, starts the newcomers, and fades out the ones that have vanished. You supply the sounds and their state.
+
+Add it to a program with `stet add DIR live/legato`, where DIR is this folder.
+
+```stet
+import live/legato { Patch, Sound, Table }
+
+type Unit = sine(F64) | saw(F64)
+
+Unit is Sound {
+  // State only ever passes between sounds with the same number.
+  fn kind(self) -> Int {
+    match self { :sine(_) => 0; :saw(_) => 1 }
+  }
+}
+
+fn main() {
+  // Here a unit's state is its phase. Fades are measured in frames.
+  var units = Table<Unit, F64>.new(capacity: 64, fade_in: 480, fade_out: 4800)
+
+  var first = Patch<Unit>.new()
+  bass = first.add(:sine(75.0), name: "bass")
+  units.apply(first, _ => 0.0) catch no_room { Log.line("{no_room}") }
+
+  // One audio block.
+  units.each((_voice, unit, edit phase) => match unit {
+    :sine(hz) | :saw(hz) => phase += 128.0 * hz / 48_000.0
+  })
+  units.advance(128)
+
+  // The performer puts a saw before the bass, and retunes the bass.
+  var second = Patch<Unit>.new()
+  _ = second.add(:saw(220.0))
+  _ = second.add(:sine(50.0), name: "bass")
+  units.apply(second, _ => 0.0) catch no_room { Log.line("{no_room}") }
+
+  if units.get(bass) is some(phase) { Console.print("the bass goes on from {phase}") }  // 0.2
+}
+```
+
+To make real sound, start from demo/synth.stet, a synthesizer with echoes and filters. The demo uses it to play a short set, with an edit every three seconds:
+
+    stet build demo/main.stet -o tmp/demo && tmp/demo tmp/set.wav
+
+## The calls
+| Call | What it does |
+|-|-|
+| `patch.add(sound, name:, inside:)` | Declares a unit and returns its id. Without a name, it's known by its position among its unnamed siblings. Fails if a sibling has that name, or the parent isn't in the patch. |
+| `units.apply(patch, start)` | Replaces the running patch, and calls `start` for each newcomer's state. Fails with `NoRoom`, and changes nothing, if the new and the fading units don't all fit. |
+| `units.each(play)` | Visits every playing or fading unit, children first, with its voice, sound and state. |
+| `units.advance(frames)` | Ends a block, and removes the units whose fades are over. |
+| `units.get(id)`, `units.voice(id)` | Find one unit's state, which you can change in place, or its voice. |
+| `units.reclaim()` | Hands back a removed unit's sound and state, if you want to reuse their memory or free it elsewhere. |
+
+**Playing a block.** Keep `capacity + 1` buffers, and clear the first `units.bus_count()`. Each unit reads the buffer `voice.input`, multiplies what it makes by `voice.gain(frame)`, and adds that to the buffer `voice.output`. The mix is then in the buffer `master_bus`. Fading units stay wired in this way, and an effect that changes kind crossfades with its replacement.
+
+**Threads.** Declaring a patch allocates, and can be done anywhere. A table has one owner, who applies edits between blocks. If your sounds or states own memory, `apply` allocates and frees as it copies sounds, calls `start` and drops unreclaimed states. To avoid that, keep sounds plain, and have `start` draw from a pool that `reclaim` refills.
+
+**Hashes.** A path is known only by a 128-bit hash, and we assume that no two collide. Kinds are compared exactly.
+
+## Speed
+A lookup usually reads one slot, and at worst makes one binary search. Cleanup is one binary search, however many fades end at once. These times are from bench/main.stet, for a patch of 1,024 units. A block of 128 frames at 48 kHz lasts 2,667 µs.
+
+| `get` | `advance` | `each`, in all | `apply`, keeping every unit | `apply`, replacing every unit |
+|-|-|-|-|-|
+| 10 ns | 25 ns | 4 µs | 55 µs | 105 µs |
+
+## What's proved
+These are checked for the sound and state types in proved.stet, and say nothing of a call that panics.
+- A refused edit leaves the table exactly as it was.
+- An edit changes no state but that of the units that it has found to be new. Finding which those are is only tested.
+- `advance` changes no surviving unit's state, and a unit that isn't fading out can still be looked up after it.
+- `get`, `voice`, `advance` and `reclaim` always end, and never allocate or free. With a plain sound and state, nor do `apply` and `each`, apart from what your closures do.
+
+**Only tested,** mostly against a plain version with no hashing (tests/model.tests): that a unit with the same path and kind keeps its state, that named units survive reordering, that state never passes between kinds, that an edit is refused exactly when it won't fit, and the fades and the wiring. Another test counts a lookup's reads when every unit is in one bucket. The bound on cleanup's work is only timed. The demo's tests listen for clicks, and test/large.stet fills a table of 400,000 slots.
+
+**Checked at run time:** indexes, the ranges of capacities and lengths, that `fade_out` is at least 1, and overflow of the frame count, which takes six million years at 48 kHz.
