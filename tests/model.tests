@@ -1,11 +1,10 @@
 // Compares the table with a plain version that's written from the spec. That one spells out its
 // paths, searches a list, and moves each fade a frame at a time.
 
-import legato { NoRoom, Patch, Sound, Table, UnitId, master_bus }
+import legato { Frames, NoRoom, Patch, Sound, Table, UnitId, Voice, master_bus }
 import random
 
-const fade_in = 3
-const fade_out = 5
+data Fades { fade_in: u16, fade_out: u16 } where fade_out > 0
 
 type Kind = sine | echo
 data Toy { kind: Kind, knob: u8 }
@@ -23,6 +22,8 @@ type Name = a | b | c
 // `parent` picks one of the earlier lines, or the top.
 data Line { toy: Toy, name: Name?, parent: u8 }
 type BlockSize = Int where 0 <= it <= 6
+
+// A block's size is in ticks, so that long fades can be tried with long blocks.
 type Step = evaluate(List<Line>) | play(BlockSize) | reclaim
 
 // The model only carries the id so that the test can ask the table about the same unit.
@@ -33,29 +34,54 @@ data PlainUnit {
   state: State,
   is_leaving: Bool = false,
   gain: F64 = 0.0,
-  frames_left: Int = fade_in,
+  frames_left: Int,
 }
 
 fn is_same(a: Declared, b: Declared) -> Bool { a.path == b.path and a.toy.kind == b.toy.kind }
 
-fn plain_edit(units: [PlainUnit], patch: [Declared], step: Int) -> List<PlainUnit> {
+fn plain_edit(units: [PlainUnit], patch: [Declared], step: Int, fades: Fades) -> List<PlainUnit> {
   var next = patch.map(
     declared => match units.first_where(unit => is_same(unit.declared, declared)) {
-      none => PlainUnit { declared, state: State { kind: declared.toy.kind, born: step } }
+      none => {
+        state = State { kind: declared.toy.kind, born: step }
+        PlainUnit { declared, state, frames_left: fades.fade_in }
+      }
       some(unit) if unit.is_leaving => {
-        PlainUnit { ..unit, declared, is_leaving: false, frames_left: fade_in }
+        PlainUnit { ..unit, declared, is_leaving: false, frames_left: fades.fade_in }
       }
       some(unit) => PlainUnit { ..unit, declared }
     }
   )
 
+  if fades.fade_in == 0 {
+    for edit unit in next { unit.gain = 1.0 }
+  }
+
   for unit in units {
     if patch.any(declared => is_same(unit.declared, declared)) { continue }
-    frames_left = if unit.is_leaving { unit.frames_left } else { fade_out }
+    frames_left = if unit.is_leaving { unit.frames_left } else { Int(fades.fade_out) }
     next.push(PlainUnit { ..unit, is_leaving: true, frames_left })
   }
 
   next
+}
+
+// The unit's gain at each of the next frames, if no edit comes.
+fn plain_gains(unit: PlainUnit, frames: Frames) -> List<F64> {
+  var alone: List<PlainUnit> = [unit], removed = List<State>(), gains = List<F64>()
+  for _ in 0..frames {
+    gains.push(alone.first()?.gain else 0.0)
+    plain_frame(edit alone, edit removed)
+  }
+
+  gains
+}
+
+fn expect_voice(voice: Voice, unit: PlainUnit, frames: Frames) {
+  expect voice.id == unit.declared.id and voice.is_fading_out() == unit.is_leaving
+  for frame, gain in plain_gains(unit, frames) {
+    expect (F64(voice.gain(frame)) - gain).abs() < 1e-6
+  }
 }
 
 fn plain_frame(edit units: List<PlainUnit>, edit removed: List<State>) {
@@ -99,6 +125,7 @@ fn declare(lines: [Line]) -> (Patch<Toy>, List<Declared>) {
 // `paths` has every unit that was ever declared, even in an edit that was refused.
 type Both {
   real: Table<Toy, State>,
+  fades: Fades,
   plain: List<PlainUnit> = [],
   removed: List<State> = [],
   paths: Map<UnitId, Text> = Map(),
@@ -107,13 +134,13 @@ type Both {
 fn Both.evaluate(edit self, lines: [Line], step: Int) {
   (patch, declared) = declare(lines)
   for unit in declared { @paths[unit.id] = unit.path }
-  next = plain_edit(@plain, declared, step)
+  next = plain_edit(@plain, declared, step, @fades)
   capacity = @real.capacity()
   if next.size <= capacity {
     @real.apply(patch, toy => State { kind: toy.kind, born: step })
     @plain = next
   } else {
-    later = plain_edit(@plain.filter(unit => not unit.is_leaving), declared, step)
+    later = plain_edit(@plain.filter(unit => not unit.is_leaving), declared, step, @fades)
     @real.apply(patch, _ => panic("a refused edit started a unit")) catch refusal {
       expect refusal
         == NoRoom { needed: next.size, capacity, fits_after_fades: later.size <= capacity }
@@ -124,9 +151,11 @@ fn Both.evaluate(edit self, lines: [Line], step: Int) {
   }
 }
 
-fn Both.play(edit self, frames: BlockSize) {
+fn Both.play(edit self, frames: Frames) {
   var played = 0, buses = List.filled(@real.bus_count(), 0)
   @real.each((voice, toy, edit state) => {
+    unit = @plain.first_where(plain => plain.declared.id == voice.id) else panic("it isn't playing")
+    expect_voice(voice, unit, frames)
     input = buses[voice.input]
     state.heard.add("{@paths.get(voice.id) else "a stranger"} {toy.kind} {toy.knob} {input}\n")
     buses[voice.output] += input + toy.knob
@@ -159,17 +188,16 @@ fn Both.expect_agreement(self) {
   for unit in @plain {
     expect @real.get(unit.declared.id) == unit.state
     voice = @real.voice(unit.declared.id) else panic("a unit has no voice")
-    expect voice.is_fading_out() == unit.is_leaving
-    expect (F64(voice.gain(0)) - unit.gain).abs() < 1e-6
+    expect_voice(voice, unit, frames: 8)
   }
 }
 
-fn perform(capacity: u8, steps: [Step]) {
-  var both = Both { real: Table.new(capacity, fade_in, fade_out) }
+fn perform(capacity: u8, fades: Fades, steps: [Step], frames_per_tick: Frames = 1) {
+  var both = Both { real: Table.new(capacity, fades.fade_in, fades.fade_out), fades }
   for number, step in steps {
     match step {
       :evaluate(lines) => both.evaluate(lines, number)
-      :play(frames) => both.play(frames)
+      :play(ticks) => both.play(ticks * frames_per_tick)
       :reclaim => both.reclaim()
     }
 
@@ -177,8 +205,8 @@ fn perform(capacity: u8, steps: [Step]) {
   }
 }
 
-test "the table agrees with the plain version" (capacity: u8, steps: List<Step>) {
-  perform(capacity, steps)
+test "the table agrees with the plain version" (capacity: u8, fades: Fades, steps: List<Step>) {
+  perform(capacity, fades, steps)
 }
 
 fn random_line(edit rng: random.Rng) -> Line {
@@ -189,13 +217,27 @@ fn random_line(edit rng: random.Rng) -> Line {
   }
 }
 
-// Generated lists are short, and seldom reuse a slot many times.
-test "they agree through a long set in a crowded table" {
-  capacity: u8 = each(1, 3, 6, 10, 16, 40)
-  var rng = random.new(capacity)
-  perform(capacity, List.filled_by(600, _ => {
+fn random_set(seed: u8, length: Int) -> List<Step> {
+  var rng = random.new(seed)
+  List.filled_by(length, _ => {
     if rng.below(5) == 0 { return Step.reclaim }
     if rng.below(2) == 0 { return Step.play(rng.below(5)) }
     Step.evaluate(List.filled_by(rng.below(9), _ => random_line(edit rng)))
-  }))
+  })
+}
+
+// Generated lists are short, and seldom reuse a slot many times.
+test "they agree through a long set in a crowded table" {
+  capacity: u8 = each(1, 3, 6, 10, 16, 40)
+  perform(capacity, Fades { fade_in: 3, fade_out: 5 }, random_set(capacity, 600))
+}
+
+test "they agree whether fades are instant, equal, or longer one way than the other" {
+  fades = Fades { fade_in: each(0, 1, 4, 11), fade_out: each(1, 2, 4, 11) }
+  perform(16, fades, random_set(u8(16 * fades.fade_in + fades.fade_out), 150))
+}
+
+test "they agree at each frame of fades and blocks as long as real ones" {
+  (fade_in, fade_out) = each((480, 4800), (4800, 480))
+  perform(40, Fades { fade_in: u16(fade_in), fade_out: u16(fade_out) }, random_set(1, 100), 128)
 }
