@@ -11,6 +11,12 @@ pub Tone is Sound {
 
 pub type Tapes = Table<Tone, List<Int>>
 
+pub fn declare(edit patch: Patch<Tone>, tone: Tone, name: Str?, inside: UnitId?) -> UnitId {
+  claim if succeeds { result.kind == tone.kind }
+
+  patch.add(tone, name, inside)
+}
+
 pub fn look_up(units: Tapes, id: UnitId) -> Size? {
   claim never allocates
   claim never frees

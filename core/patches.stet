@@ -20,6 +20,12 @@ pub type Patch<S: Sound> {
   internal readonly sounds: List<S>,
   branches: Map<UnitPath, Branch>,
 } where nodes.size == sounds.size
+  // Each unit's id has exactly its sound's kind.
+  claim every at, node in @nodes { node.id.kind == @sounds[at].kind() }
+
+  // No two units have the same path.
+  claim @nodes.all_distinct(node => node.id.path)
+  claim every node in @nodes { @branches.has(node.id.path) }
 
 pub type PatchError = duplicate_name(Text) | unknown_parent
 
@@ -33,6 +39,8 @@ PatchError is Shown {
 }
 
 pub fn Patch.new() -> Patch<S> {
+  claim result.nodes.size == 0
+
   Patch { nodes: [], sounds: [], branches: Map.of_pairs([(root, Branch { child_depth: 0 })]) }
 }
 
@@ -40,6 +48,19 @@ pub fn Patch.new() -> Patch<S> {
 // is known by its position among its unnamed siblings. A call that fails changes nothing.
 pub fn Patch.add(edit self, take sound: S, name: Str? = none, inside: UnitId? = none) -> UnitId
     fails PatchError {
+  spec above = inside?.path else root
+
+  claim if succeeds {
+    result.kind == sound.kind()
+      and @nodes.map(node => node.id) == (old @nodes).map(node => node.id) + [result]
+      and identical(@sounds, old @sounds + [sound])
+  } else {
+    identical(self, old self)
+  }
+
+  // A named unit's path owes nothing to its siblings, or to when it's declared.
+  claim if succeeds and name is some(label) { result.path == above.named(label) }
+
   parent = inside?.path else root
   edit branch = @branches.get(parent) else fail :unknown_parent
   depth = branch.child_depth
@@ -53,7 +74,10 @@ pub fn Patch.add(edit self, take sound: S, name: Str? = none, inside: UnitId? = 
   }
 
   id = UnitId { path, kind: sound.kind() }
-  @branches[path] = Branch { child_depth: depth + 1 }
+  if @branches.put(path, Branch { child_depth: depth + 1 }) is not none {
+    panic("no two paths have the same hash")
+  }
+
   @nodes.push(Node { id, parent, depth })
   @sounds.push(sound)
   id

@@ -50,3 +50,11 @@ test "an empty patch is silent once the fade has ended" {
   expect synth.listen(94).any(sample => sample > 0.1)
   expect synth.listen(1).all(sample => sample == 0.0)
 }
+
+test "a filter and the shortest echoes can replace one another" {
+  var synth = two_drones()
+  synth.evaluate(drones([33, 40], effect: :lowpass(Lowpass { cutoff_hz: 800.0 })))
+  _ = synth.listen(100)
+  synth.evaluate(drones([33, 40], effect: :echo(Echo { delay_frames: each(1, 2), feedback: 0.5 })))
+  expect synth.units.size() == 4 and synth.listen(100).any(sample => sample > 0.1)
+}
