@@ -1,6 +1,8 @@
 // Laws about the package's calls. Generic code is proved for the types that it's used with, so
 // these use a state that owns memory, as an echo does.
 
+import ./core/fades
+import ./core/roster
 import ./legato { Frames, Occupant, Patch, Sound, Table, UnitId }
 
 pub data Tone { kind: Int, hz: Int }
@@ -21,6 +23,7 @@ pub fn look_up(units: Tapes, id: UnitId) -> Size? {
   claim never allocates
   claim never frees
   claim terminates
+  claim roster.Roster.id_in.calls.size <= 33 and fades.Fade.has_died_away.calls.size <= 1
 
   units.get(id)?.size
 }

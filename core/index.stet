@@ -6,6 +6,7 @@
 
 import sorted
 import ./paths { UnitId, UnitPath }
+import ./search { count_leading }
 
 // Slots are numbered in 32 bits.
 pub type Capacity = Int where 0 <= it <= 0xffff_ffff
@@ -31,7 +32,7 @@ internal fn SlotIndex.new(capacity: Capacity) -> SlotIndex {
 internal fn SlotIndex.find(self, id: UnitId, id_in: fn(Slot) -> UnitId) -> Slot? {
   bucket = bucket_of(id.path, @bucket_count)
   run = @entries[@starts[bucket]..@starts[bucket + 1]]
-  at = if run.size == 1 { 0 } else { run.partition_point(slot => is_before(id_in(slot), id)) }
+  at = if run.size == 1 { 0 } else { count_leading(run, slot => is_before(id_in(slot), id)) }
   nearest = try run.get(at)
   if id_in(nearest) == id { nearest } else { none }
 }
@@ -43,7 +44,7 @@ internal fn SlotIndex.first_position(self, path: UnitPath, id_in: fn(Slot) -> Un
   run = @entries[start..@starts[bucket + 1]]
   if run.size == 1 { return start }
   lowest = UnitId { path, kind: Int.min_value() }
-  start + u32(run.partition_point(slot => is_before(id_in(slot), lowest)))
+  start + u32(count_leading(run, slot => is_before(id_in(slot), lowest)))
 }
 
 // Replaces all the entries with these slots, whose ids must all differ.

@@ -4,6 +4,7 @@ import ./fades { Fade, Frames }
 import ./index { Capacity, Slot, SlotIndex }
 import ./patches { Node }
 import ./paths { UnitId, UnitPath, root }
+import ./search { count_leading }
 
 // What the latest edit made of a unit.
 internal type Fate = started | kept | vanished
@@ -49,11 +50,13 @@ internal fn Roster.new(capacity: Capacity, fade_in: Frames, fade_out: Frames) ->
   }
 }
 
+// The limits on work count the calls of these two, so searches must read units through them.
+internal fn Roster.id_in(self, slot: Slot) -> UnitId { @units[slot].node.id }
 internal fn Roster.is_vacant(self, slot: Slot) -> Bool { @units[slot].fade.has_died_away(@now) }
 
 // Finds a unit that's playing or fading.
 internal fn Roster.find(self, id: UnitId) -> Slot? {
-  slot = try @index.find(id, indexed => @units[indexed].node.id)
+  slot = try @index.find(id, indexed => @id_in(indexed))
 
   // A unit that has been removed stays in the index until the next edit.
   if @is_vacant(slot) { none } else { slot }
@@ -61,13 +64,13 @@ internal fn Roster.find(self, id: UnitId) -> Slot? {
 
 // Just after an edit, this gives each path on the roster a different number below `size`.
 internal fn Roster.path_number(self, path: UnitPath) -> u32 {
-  @index.first_position(path, slot => @units[slot].node.id)
+  @index.first_position(path, slot => @id_in(slot))
 }
 
 // Lets time pass, and vacates the slots of all the units whose fades have ended.
 internal fn Roster.advance(edit self, frames: Frames) {
   @now += frames
-  @size = @ranking[..@size].partition_point(slot => not @is_vacant(slot))
+  @size = count_leading(@ranking[..@size], slot => not @is_vacant(slot))
 }
 
 // Makes `nodes` the patch that's playing. Afterward, nodes[i] is in the slot ranking[i].

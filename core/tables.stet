@@ -1,6 +1,6 @@
 // Keeps each unit's sound and state, in the slot that the roster gives it.
 
-import ./fades { Frames }
+import ./fades { Fade, Frames }
 import ./index { Capacity, Slot }
 import ./patches { Patch, Sound }
 import ./paths { UnitId }
@@ -76,6 +76,7 @@ pub fn Table.voice(self, id: UnitId) -> Voice? {
   claim never allocates
   claim never frees
   claim terminates
+  claim Roster.id_in.calls.size <= 33 and Fade.has_died_away.calls.size <= 1
   claim if result is some(voice) { voice.id == id }
 
   @voice_in(try @roster.find(id))
@@ -99,6 +100,7 @@ pub fn Table.advance(edit self, frames: Frames) {
   claim never allocates
   claim never frees
   claim terminates
+  claim Fade.has_died_away.calls.size <= 32 and Roster.id_in never called
 
   @roster.advance(frames)
 }
