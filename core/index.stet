@@ -5,6 +5,7 @@
 // worst makes a binary search. No bucket can overflow, so an unlucky hash never refuses an edit.
 
 import sorted
+import ./groups { group_slots }
 import ./paths { UnitId, UnitPath }
 import ./search { count_leading }
 
@@ -59,30 +60,6 @@ internal fn SlotIndex.rebuild(edit self, slots: [Slot], id_in: fn(Slot) -> UnitI
     if run.size > 1 {
       sorted.sort_unstable(edit run, (a, b) => is_before(id_in(a), id_in(b)))
     }
-  }
-}
-
-// A counting sort, after which group g is grouped[starts[g]..starts[g + 1]].
-internal fn group_slots(
-  slots: [Slot],
-  edit grouped: [Slot],
-  edit starts: [u32],
-  group_of: fn(Slot) -> Int,
-) {
-  starts.fill(0)
-  for slot in slots { starts[group_of(slot)] += 1 }
-
-  // Each start is first set to its group's end, and moves down as the group fills.
-  var total: u32 = 0
-  for edit start in starts {
-    total += start
-    start = total
-  }
-
-  for slot in reverse slots {
-    edit start = starts[group_of(slot)]
-    start -= 1
-    grouped[start] = slot
   }
 }
 

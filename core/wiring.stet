@@ -4,7 +4,8 @@
 // Each path has a numbered bus, which the units just below it add to. Since a bus belongs to a path
 // and not to a unit, an effect that's fading hears the same input as the one that replaces it.
 
-import ./index { Capacity, Slot, group_slots }
+import ./groups { group_slots }
+import ./index { Capacity, Slot }
 import ./roster { Roster }
 
 // The bus that the top units add to.
