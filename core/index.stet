@@ -4,9 +4,9 @@
 // lets each hash bucket be a sorted run of one array. A lookup usually reads one entry, and at
 // worst makes a binary search. No bucket can overflow, so an unlucky hash never refuses an edit.
 
-import sorted
 import ./groups { group_slots }
 import ./paths { UnitId, UnitPath }
+import ./runs { is_before, is_in_order, sort_run }
 import ./search { count_leading }
 
 // Slots are numbered in 32 bits.
@@ -22,6 +22,8 @@ internal type SlotIndex { entries: List<Slot>, starts: List<u32>, bucket_count: 
 fn buckets_for(units: Size) -> Size { 4 * units + 1 }
 
 internal fn SlotIndex.new(capacity: Capacity) -> SlotIndex {
+  claim result.is_empty()
+
   SlotIndex {
     entries: List.filled(capacity, Slot(0)),
     starts: List.filled(buckets_for(capacity) + 1, u32(0)),
@@ -31,6 +33,13 @@ internal fn SlotIndex.new(capacity: Capacity) -> SlotIndex {
 
 // The indexed slots must still have the ids that they had at the last rebuild.
 internal fn SlotIndex.find(self, id: UnitId, id_in: fn(Slot) -> UnitId) -> Slot? {
+  spec candidates = @run(bucket_of(id.path, @bucket_count))
+
+  claim if result is some(slot) { candidates.has(slot) and id_in(slot) == id }
+  claim if result is none and is_in_order(candidates, id_in) {
+    every slot in candidates { id_in(slot) != id }
+  }
+
   bucket = bucket_of(id.path, @bucket_count)
   run = @entries[@starts[bucket]..@starts[bucket + 1]]
   at = if run.size == 1 { 0 } else { count_leading(run, slot => is_before(id_in(slot), id)) }
@@ -50,23 +59,63 @@ internal fn SlotIndex.first_position(self, path: UnitPath, id_in: fn(Slot) -> Un
 
 // Replaces all the entries with these slots, whose ids must all differ.
 internal fn SlotIndex.rebuild(edit self, slots: [Slot], id_in: fn(Slot) -> UnitId) {
+  claim if slots.all_distinct(slot => slot) { @holds(slots, id_in) }
+
   @bucket_count = buckets_for(slots.size)
   edit starts = @starts[..@bucket_count + 1]
   edit entries = @entries[..slots.size]
   group_slots(slots, edit entries, edit starts, slot => bucket_of(id_in(slot).path, @bucket_count))
 
+  spec grouped = entries
   for bucket in 0..@bucket_count {
-    edit run = entries[starts[bucket]..starts[bucket + 1]]
-    if run.size > 1 {
-      sorted.sort_unstable(edit run, (a, b) => is_before(id_in(a), id_in(b)))
+    invariant every b in 0..bucket { is_in_order(entries[starts[b]..starts[b + 1]], id_in) }
+    invariant every b in 0..@bucket_count {
+      every slot in grouped[starts[b]..starts[b + 1]] {
+        entries[starts[b]..starts[b + 1]].has(slot)
+      }
     }
+
+    invariant every slot in entries { grouped.has(slot) }
+
+    edit run = entries[starts[bucket]..starts[bucket + 1]]
+    if run.size > 1 { sort_run(edit run, id_in) }
+  }
+
+  prove every b in 0..@bucket_count { @run(b) == entries[starts[b]..starts[b + 1]] }
+  prove every slot in slots {
+    b = bucket_of(id_in(slot).path, @bucket_count)
+    grouped[starts[b]..starts[b + 1]].has(slot)
   }
 }
 
 fn bucket_of(path: UnitPath, bucket_count: Size) -> Int {
+  claim 0 <= result and (result < bucket_count or bucket_count == 0)
+
   Int(path.high.mul_high(u64(bucket_count)))
 }
 
-fn is_before(a: UnitId, b: UnitId) -> Bool {
-  (a.path.high, a.path.low, a.kind) < (b.path.high, b.path.low, b.kind)
+// Each of these slots is in its id's bucket, the buckets have no others, and each is in order.
+internal spec fn SlotIndex.holds(self, slots: [Slot], id_in: fn(Slot) -> UnitId) -> Bool {
+  @has_sound_bounds()
+    and (every slot in slots { @run(bucket_of(id_in(slot).path, @bucket_count)).has(slot) })
+    and every bucket in 0..@bucket_count {
+      is_in_order(@run(bucket), id_in) and every slot in @run(bucket) { slots.has(slot) }
+    }
+}
+
+internal spec fn SlotIndex.is_empty(self) -> Bool {
+  @has_sound_bounds() and every bucket in 0..@bucket_count { @run(bucket).size == 0 }
+}
+
+spec fn SlotIndex.has_sound_bounds(self) -> Bool {
+  0 < @bucket_count < @starts.size
+    and every bucket in 0..@bucket_count { @starts[bucket] <= @starts[bucket + 1] <= @entries.size }
+}
+
+spec fn SlotIndex.run(self, bucket: Int) -> [Slot] {
+  if 0 <= bucket < @starts.size - 1 and @starts[bucket] <= @starts[bucket + 1] <= @entries.size {
+    @entries[@starts[bucket]..@starts[bucket + 1]]
+  } else {
+    []
+  }
 }
