@@ -5,7 +5,7 @@
 pub type Frames = Int where 0 <= it <= 0xffff_ffff
 
 // The slope is how much higher the gain is for each frame before `ends`.
-internal type Fade { internal readonly is_out: Bool, slope: F32, ends: Int }
+internal type Fade { internal readonly is_out: Bool, slope: F32, internal readonly ends: Int }
 
 internal fn fade_in(gain: F32, now: Int, length: Frames) -> Fade {
   slope = if length == 0 { F32(0) } else { (gain - 1.0) / F32(length) }

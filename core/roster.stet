@@ -21,7 +21,11 @@ internal type Roster {
   next_ranking: List<Slot>,
   index: SlotIndex,
   fade_in: Frames,
-  fade_out: Frames,
+  internal readonly fade_out: Frames,
+
+  // What the index was last built from: the id in each slot, and how many slots were in use.
+  indexed_ids: ProofOnly<List<UnitId>>,
+  indexed_size: ProofOnly<Size> = proof_only(0),
 } where fade_out > 0
 
 // `needed` counts the new patch's units, and those that would be fading beside them.
@@ -37,6 +41,8 @@ NoRoom is Shown {
 
 internal fn Roster.new(capacity: Capacity, fade_in: Frames, fade_out: Frames) -> Roster {
   require fade_out > 0
+  claim result.is_valid() and result.size == 0
+  claim result.units.size == capacity and result.fade_out == fade_out
 
   nobody = Node { id: UnitId { path: root, kind: 0 }, parent: root, depth: 0 }
   vacant = Unit { node: nobody, fate: :vanished, fade: fades.fade_out(0.0, -fade_out, fade_out) }
@@ -47,6 +53,7 @@ internal fn Roster.new(capacity: Capacity, fade_in: Frames, fade_out: Frames) ->
     index: SlotIndex.new(capacity),
     fade_in,
     fade_out,
+    indexed_ids: proof_only(range_list(0, capacity).map(_ => nobody.id)),
   }
 }
 
@@ -56,6 +63,8 @@ internal fn Roster.is_vacant(self, slot: Slot) -> Bool { @units[slot].fade.has_d
 
 // Finds a unit that's playing or fading.
 internal fn Roster.find(self, id: UnitId) -> Slot? {
+  claim if @is_searchable() { result == @slot_of(id) }
+
   slot = try @index.find(id, indexed => @id_in(indexed))
 
   // A unit that has been removed stays in the index until the next edit.
@@ -69,6 +78,9 @@ internal fn Roster.path_number(self, path: UnitPath) -> u32 {
 
 // Lets time pass, and vacates the slots of all the units whose fades have ended.
 internal fn Roster.advance(edit self, frames: Frames) {
+  claim if (old self).is_valid() { @is_valid() }
+  claim @now == old @now + frames and @size <= old @size
+
   @now += frames
   @size = count_leading(@ranking[..@size], slot => not @is_vacant(slot))
 }
@@ -142,3 +154,58 @@ fn Roster.fade_vanished(edit self, from_rank: Size) {
     rank += 1
   }
 }
+
+// The claims are written in terms of these definitions, which are never compiled.
+
+// The slots of the units that are playing or fading.
+internal spec fn Roster.in_use(self) -> [Slot] { @ranking[..min(@size, @ranking.size)] }
+
+// What `find` should answer, without an index.
+internal spec fn Roster.slot_of(self, id: UnitId) -> Slot? {
+  slot_among(@in_use(), @indexed_ids, id)
+}
+
+spec fn slot_among(slots: [Slot], ids: [UnitId], id: UnitId) -> Slot? {
+  opaque
+
+  claim if result is some(slot) {
+    slots.has(slot) and ids.get(slot) == id
+  } else {
+    every slot in slots { ids.get(slot) != id }
+  }
+
+  slots.first_where(slot => ids.get(slot) == id)
+}
+
+internal spec fn Roster.is_valid(self) -> Bool { @is_searchable() and @fades_are_in_order() }
+
+// The ranking has each slot once, with the vacant ones last, and the index is up to date.
+spec fn Roster.is_searchable(self) -> Bool {
+  @units.size == @ranking.size == @next_ranking.size == @indexed_ids.size
+    and @size <= @indexed_size <= @ranking.size
+    and @ranking.all_distinct(slot => slot)
+    and (every rank, slot in @ranking {
+      slot < @units.size and @units[slot].fade.has_died_away(@now) == (rank >= @size)
+    })
+    and (every slot, unit in @units { unit.node.id == @indexed_ids[slot] })
+    and is_index_of(@index, @ranking[..@indexed_size], @indexed_ids)
+}
+
+spec fn is_index_of(index: SlotIndex, slots: [Slot], ids: [UnitId]) -> Bool {
+  (every slot in slots { slot < ids.size })
+    and slots.all_distinct(slot => ids.get(slot))
+    and index.holds(slots, slot => ids.get(slot) else UnitId { path: root, kind: 0 })
+}
+
+// No unit outlasts one that's ranked before it, or a fade that would begin now.
+spec fn Roster.fades_are_in_order(self) -> Bool {
+  every rank, slot in @in_use() {
+    slot < @units.size
+      and (not @units[slot].fade.is_out or @units[slot].fade.ends <= @now + @fade_out)
+      and every earlier in @ranking[..rank] {
+        earlier < @units.size and outlasts(@units[earlier].fade, @units[slot].fade)
+      }
+  }
+}
+
+spec fn outlasts(a: Fade, b: Fade) -> Bool { not a.is_out or (b.is_out and a.ends >= b.ends) }
