@@ -87,21 +87,162 @@ internal fn Roster.advance(edit self, frames: Frames) {
 
 // Makes `nodes` the patch that's playing. Afterward, nodes[i] is in the slot ranking[i].
 internal fn Roster.admit(edit self, nodes: [Node]) fails NoRoom {
+  spec before = old self
+
+  proved require @is_valid() and nodes.all_distinct(node => node.id)
+  claim @is_valid()
+  claim fails == (before.size + before.newcomers(nodes) > before.units.size)
+  claim if succeeds {
+    @size == before.size + before.newcomers(nodes) and @size >= nodes.size
+  }
+
+  // Each node has the slot that its id had, or else one that was vacant.
+  claim if succeeds {
+    every at, node in nodes {
+      slot = @ranking[at]
+      unit = @units[slot]
+      unit.node.id == node.id
+        and not unit.fade.is_out
+        and if before.slot_of(node.id) is some(own) {
+          slot == own and unit.fate is :kept
+        } else {
+          not before.in_use().has(slot) and unit.fate is :started
+        }
+    }
+  }
+
+  // The other units were here already, and are fading out.
+  claim if succeeds {
+    every rank in nodes.size..@size {
+      slot = @ranking[rank]
+      before.in_use().has(slot)
+        and @units[slot].fate is :vanished
+        and is_fading_from(before.units[slot], @units[slot], @now + @fade_out)
+    }
+  }
+
+  // No unit is lost.
+  claim every slot in before.in_use() {
+    @in_use().has(slot) and @units[slot].node.id == before.units[slot].node.id
+  }
+
   if @refusal(nodes) is some(no_room) { fail no_room }
 
   // The index reads the ids in the slots, so no slot may change hands until every lookup is done.
-  for slot in @ranking[..@size] { @units[slot].fate = :vanished }
+  @mark_vanished()
   new_size = @choose_slots(nodes)
-  for at, node in nodes { @seat(node, @next_ranking[at]) }
+  spec chosen = self
+  @seat_all(nodes)
+  spec seated = self
   @fade_vanished(from_rank: nodes.size)
 
-  @ranking[..new_size].copy_from(@next_ranking[..new_size])
-  @size = new_size
+  spec staying = chosen.next_ranking[..nodes.size]
+  spec leaving = vanished_among(before.in_use(), chosen.units)
+  spec order = @next_ranking[..new_size]
+  proof {
+    prove every slot in before.in_use() { seated.units[slot].fate == chosen.units[slot].fate }
+    same_vanished(before.in_use(), chosen.units, seated.units)
+    prove order == staying + leaving
+    prove every slot in leaving {
+      before.in_use().has(slot) and not staying.has(slot) and @units[slot].fate is :vanished
+    }
+
+    prove every slot in leaving {
+      is_fading_from(before.units[slot], @units[slot], @now + @fade_out)
+    }
+
+    prove every at, slot in staying {
+      not leaving.has(slot) and is_seated(chosen.units[slot], @units[slot], nodes[at])
+    }
+
+    prove every at, slot in staying { @units[slot].node.id == nodes[at].id }
+    prove every slot in before.in_use() { staying.has(slot) or leaving.has(slot) }
+    prove every slot in before.in_use() {
+      order.has(slot) and @units[slot].node.id == before.units[slot].node.id
+    }
+
+    prove leaving.all_distinct(slot => @units[slot].node.id)
+    prove every slot in leaving {
+      every node in nodes { node.id != @units[slot].node.id }
+    }
+
+    prove order.all_distinct(slot => @units[slot].node.id)
+    prove every slot in order { @ranking[..new_size].has(slot) }
+    prove every slot in @ranking[new_size..] { not order.has(slot) }
+    prove every slot in @ranking[new_size..] {
+      identical(@units[slot].fade, before.units[slot].fade)
+    }
+
+    prove before.fades_are_in_order(leaving)
+    prove @fades_are_in_order(leaving)
+    prove @fades_are_in_order(order)
+  }
+
+  @adopt_ranking(new_size)
+}
+
+// Puts the slots that `next_ranking` lists in use, and indexes them.
+fn Roster.adopt_ranking(edit self, size: Size) {
+  spec order = (old @next_ranking)[..size]
+
+  proved require @has_each_slot_once() and size <= @ranking.size
+  proved require every slot in order {
+    slot < @units.size and @ranking[..size].has(slot) and not @units[slot].fade.has_died_away(@now)
+  }
+
+  proved require every slot in @ranking[size..] { @units[slot].fade.has_died_away(@now) }
+  proved require order.all_distinct(slot => @units[slot].node.id) and @fades_are_in_order(order)
+  claim @is_valid() and @size == size and @ranking[..size] == order
+
+  @ranking[..size].copy_from(@next_ranking[..size])
+  @size = size
+  prove @ranking == order + (old @ranking)[size..]
+  prove @has_each_slot_once()
   @index.rebuild(@ranking[..@size], slot => @units[slot].node.id)
+  @indexed_ids = proof_only(@units.map(unit => unit.node.id))
+  @indexed_size = proof_only(@size)
+  prove is_index_of(@index, order, @indexed_ids)
+}
+
+fn Roster.mark_vanished(edit self) {
+  proved require @is_searchable()
+  claim differ_only_in_fates(@units, old @units)
+  claim every slot in @in_use() { @units[slot].fate is :vanished }
+
+  for slot in @ranking[..@size] { @units[slot].fate = :vanished }
+}
+
+fn Roster.seat_all(edit self, nodes: [Node]) {
+  spec slots = (old @next_ranking)[..nodes.size]
+
+  proved require nodes.size <= @next_ranking.size and slots.all_distinct(slot => slot)
+  proved require @units.size < 1 << 32 and every slot in slots { slot < @units.size }
+  claim @units.size == old @units.size
+  claim every slot in 0..@units.size {
+    slots.has(Slot.wrap(slot)) or identical(@units[slot], (old @units)[slot])
+  }
+
+  claim every at, slot in slots { is_seated((old @units)[slot], @units[slot], nodes[at]) }
+
+  for at, node in nodes {
+    invariant @units.size == old @units.size
+    invariant every slot in 0..@units.size {
+      slots[..at].has(Slot.wrap(slot)) or identical(@units[slot], (old @units)[slot])
+    }
+
+    invariant every i in 0..at {
+      is_seated((old @units)[slots[i]], @units[slots[i]], nodes[i])
+    }
+
+    @seat(node, @next_ranking[at])
+  }
 }
 
 // Every unit here keeps its slot through an edit, if only to fade, so newcomers need vacant ones.
 fn Roster.refusal(self, nodes: [Node]) -> NoRoom? {
+  proved require @is_searchable()
+  claim (result is none) == (@size + @newcomers(nodes) <= @units.size)
+
   capacity = @units.size
   if @size + nodes.size <= capacity { return none }
   needed = @size + nodes.count(node => @find(node.id) is none)
@@ -114,16 +255,32 @@ fn Roster.refusal(self, nodes: [Node]) -> NoRoom? {
 
 // Ranks each node's own slot, or else a vacant one. Returns how many slots are then in use.
 fn Roster.choose_slots(edit self, nodes: [Node]) -> Size {
+  proved require @is_searchable() and nodes.all_distinct(node => node.id)
+  proved require every slot in @in_use() { @units[slot].fate is :vanished }
+  claim differ_only_in_fates(@units, old @units) and @next_ranking.size == @units.size
+  claim result == @size + (old self).newcomers(nodes)
+  claim @has_chosen(nodes, result)
+
   var in_use = @size
   for at, node in nodes {
+    invariant differ_only_in_fates(@units, old @units) and @next_ranking.size == @units.size
+    invariant in_use == @size + (old self).newcomers(nodes[..at])
+    invariant @has_chosen(nodes[..at], in_use)
+
+    prove @is_searchable()
+    spec earlier = @units
     if @find(node.id) is some(slot) {
+      prove not @next_ranking[..at].has(slot)
+      prove @units[slot].fate is :vanished
       @units[slot].fate = :kept
       @next_ranking[at] = slot
+      proof one_fewer_vanished(@in_use(), earlier, @units, slot)
     } else {
       slot = @ranking[in_use]
       in_use += 1
       @units[slot].fate = :started
       @next_ranking[at] = slot
+      proof same_vanished(@in_use(), earlier, @units)
     }
   }
 
@@ -142,8 +299,38 @@ fn Roster.seat(edit self, node: Node, slot: Slot) {
 
 // Ranks the units that the patch left out, and starts the fades of those that were playing.
 fn Roster.fade_vanished(edit self, from_rank: Size) {
+  spec vanished = vanished_among((old self).in_use(), old @units)
+
+  proved require @size <= @ranking.size
+    and from_rank <= @next_ranking.size
+    and @ranking.all_distinct(slot => slot)
+  proved require @units.size < 1 << 32 and every slot in @ranking { slot < @units.size }
+  claim @units.size == old @units.size and @next_ranking.size == old @next_ranking.size
+  claim from_rank + vanished.size <= @next_ranking.size
+  claim @next_ranking[..from_rank + vanished.size] == (old @next_ranking)[..from_rank] + vanished
+  claim every slot in 0..@units.size {
+    if vanished.has(Slot.wrap(slot)) {
+      is_fading_from((old @units)[slot], @units[slot], @now + @fade_out)
+    } else {
+      identical(@units[slot], (old @units)[slot])
+    }
+  }
+
   var rank = from_rank
-  for slot in @ranking[..@size] {
+  for at, slot in @ranking[..@size] {
+    spec done = vanished_among(@ranking[..at], old @units)
+
+    invariant @units.size == old @units.size and @next_ranking.size == old @next_ranking.size
+    invariant rank == from_rank + done.size and rank <= @next_ranking.size
+    invariant @next_ranking[..rank] == (old @next_ranking)[..from_rank] + done
+    invariant every other in 0..@units.size {
+      if done.has(Slot.wrap(other)) {
+        is_fading_from((old @units)[other], @units[other], @now + @fade_out)
+      } else {
+        identical(@units[other], (old @units)[other])
+      }
+    }
+
     edit unit = @units[slot]
     if unit.fate is not :vanished { continue }
     if not unit.fade.is_out {
@@ -177,18 +364,25 @@ spec fn slot_among(slots: [Slot], ids: [UnitId], id: UnitId) -> Slot? {
   slots.first_where(slot => ids.get(slot) == id)
 }
 
-internal spec fn Roster.is_valid(self) -> Bool { @is_searchable() and @fades_are_in_order() }
+internal spec fn Roster.is_valid(self) -> Bool {
+  @is_searchable() and @fades_are_in_order(@in_use())
+}
 
-// The ranking has each slot once, with the vacant ones last, and the index is up to date.
+// The vacant slots are ranked last, and the index is up to date.
 spec fn Roster.is_searchable(self) -> Bool {
-  @units.size == @ranking.size == @next_ranking.size == @indexed_ids.size
+  @has_each_slot_once()
     and @size <= @indexed_size <= @ranking.size
-    and @ranking.all_distinct(slot => slot)
-    and (every rank, slot in @ranking {
-      slot < @units.size and @units[slot].fade.has_died_away(@now) == (rank >= @size)
-    })
+    and (every rank, slot in @ranking { @units[slot].fade.has_died_away(@now) == (rank >= @size) })
+    and @indexed_ids.size == @units.size
     and (every slot, unit in @units { unit.node.id == @indexed_ids[slot] })
     and is_index_of(@index, @ranking[..@indexed_size], @indexed_ids)
+}
+
+spec fn Roster.has_each_slot_once(self) -> Bool {
+  @ranking.size == @next_ranking.size == @units.size
+    and @units.size < 1 << 32
+    and @ranking.all_distinct(slot => slot)
+    and every slot in @ranking { slot < @units.size }
 }
 
 spec fn is_index_of(index: SlotIndex, slots: [Slot], ids: [UnitId]) -> Bool {
@@ -198,14 +392,86 @@ spec fn is_index_of(index: SlotIndex, slots: [Slot], ids: [UnitId]) -> Bool {
 }
 
 // No unit outlasts one that's ranked before it, or a fade that would begin now.
-spec fn Roster.fades_are_in_order(self) -> Bool {
-  every rank, slot in @in_use() {
-    slot < @units.size
-      and (not @units[slot].fade.is_out or @units[slot].fade.ends <= @now + @fade_out)
-      and every earlier in @ranking[..rank] {
-        earlier < @units.size and outlasts(@units[earlier].fade, @units[slot].fade)
-      }
+spec fn Roster.fades_are_in_order(self, slots: [Slot]) -> Bool {
+  (every slot in slots { slot < @units.size }) and every rank, slot in slots {
+    fade = @units[slot].fade
+    (not fade.is_out or fade.ends <= @now + @fade_out)
+      and every earlier in 0..rank { outlasts(@units[slots[earlier]].fade, fade) }
   }
 }
 
 spec fn outlasts(a: Fade, b: Fade) -> Bool { not a.is_out or (b.is_out and a.ends >= b.ends) }
+
+// How many of these nodes are neither playing nor fading.
+internal spec fn Roster.newcomers(self, nodes: [Node]) -> Int {
+  nodes.count(node => @slot_of(node.id) is none)
+}
+
+// The same unit, with the fade out that it had, or else with one that lasts until `ends`.
+internal spec fn is_fading_from(before: Unit, after: Unit, ends: Int) -> Bool {
+  after.node.id == before.node.id
+    and after.fate is :vanished
+    and after.fade.is_out
+    and after.fade.ends == if before.fade.is_out { before.fade.ends } else { ends }
+}
+
+spec fn is_seated(before: Unit, after: Unit, node: Node) -> Bool {
+  after.fate == before.fate
+    and not after.fade.is_out
+    and after.node.id == if before.fate is :started { node.id } else { before.node.id }
+}
+
+spec fn differ_only_in_fates(a: [Unit], b: [Unit]) -> Bool {
+  a.size == b.size and every slot in 0..a.size {
+    a[slot].node == b[slot].node and identical(a[slot].fade, b[slot].fade)
+  }
+}
+
+spec fn vanished_among(slots: [Slot], units: [Unit]) -> [Slot] {
+  slots.filter(slot => units.get(slot)?.fate == :vanished)
+}
+
+// These nodes have different slots at the start of `next_ranking`, all from ranking[..in_use].
+spec fn Roster.has_chosen(self, nodes: [Node], in_use: Int) -> Bool {
+  nodes.size <= @next_ranking.size
+    and @size <= in_use <= @ranking.size
+    and (every slot in @ranking { slot < @units.size })
+    and @next_ranking[..nodes.size].all_distinct(slot => slot)
+    and (every at, node in nodes {
+      slot = @next_ranking[at]
+      slot < @units.size
+        and if @slot_of(node.id) is some(own) {
+          slot == own and @units[slot].fate is :kept
+        } else {
+          @ranking[@size..in_use].has(slot) and @units[slot].fate is :started
+        }
+    })
+    and (every slot in @in_use() {
+      @units[slot].fate is :vanished or @next_ranking[..nodes.size].has(slot)
+    })
+    and nodes.size + vanished_among(@in_use(), @units).size == in_use
+}
+
+proof fn same_vanished(slots: [Slot], before: [Unit], after: [Unit]) {
+  require every slot in slots { before.get(slot)?.fate == after.get(slot)?.fate }
+  claim vanished_among(slots, before) == vanished_among(slots, after)
+}
+
+proof fn one_fewer_vanished(slots: [Slot], before: [Unit], after: [Unit], kept: Slot) {
+  require slots.all_distinct(slot => slot), slots.has(kept)
+  require before.get(kept)?.fate == :vanished, after.get(kept)?.fate == :kept
+  require every slot in slots {
+    slot == kept or before.get(slot)?.fate == after.get(slot)?.fate
+  }
+
+  claim vanished_among(slots, after).size == vanished_among(slots, before).size - 1
+
+  if slots.find(kept) is some(at) {
+    count_differs_at(
+      slots,
+      at,
+      slot => before.get(slot)?.fate == :vanished,
+      slot => after.get(slot)?.fate == :vanished,
+    )
+  }
+}

@@ -20,6 +20,7 @@ pub type Table<S: Sound, State: Owned> {
   // The slots that are ranked from the roster's size up to here still hold removed units' states.
   occupied: Size = 0,
 }
+  claim @roster.is_valid()
 
 // Makes a table with nothing playing. Fading units need slots too, so to replace one whole patch
 // with another, the capacity has to cover both. With a `fade_in` of 0, units start at full gain.
