@@ -19,13 +19,15 @@ pub fn declare(edit patch: Patch<Tone>, tone: Tone, name: Str?, inside: UnitId?)
   patch.add(tone, name, inside)
 }
 
-pub fn look_up(units: Tapes, id: UnitId) -> Size? {
+pub fn look_up(units: Tapes, id: UnitId) -> read List<Int>? {
+  claim identical(result, units.state_of(id))
+  claim never panics
   claim never allocates
   claim never frees
   claim terminates
   claim roster.Roster.id_in.calls.size <= 33 and fades.Fade.has_died_away.calls.size <= 1
 
-  units.get(id)?.size
+  units.get(id)
 }
 
 pub data Watched { was_playing: Bool, before: List<Int>?, after: List<Int>? }

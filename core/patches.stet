@@ -82,3 +82,8 @@ pub fn Patch.add(edit self, take sound: S, name: Str? = none, inside: UnitId? = 
   @sounds.push(sound)
   id
 }
+
+// Whether the patch declares this unit. Only claims can use it.
+pub spec fn Patch.has(self, id: UnitId) -> Bool {
+  any node in @nodes { node.id == id }
+}

@@ -63,7 +63,9 @@ internal fn Roster.is_vacant(self, slot: Slot) -> Bool { @units[slot].fade.has_d
 
 // Finds a unit that's playing or fading.
 internal fn Roster.find(self, id: UnitId) -> Slot? {
-  claim if @is_searchable() { result == @slot_of(id) }
+  proved require @is_searchable()
+  claim result == @slot_of(id)
+  claim never panics
 
   slot = try @index.find(id, indexed => @id_in(indexed))
 
@@ -78,8 +80,9 @@ internal fn Roster.path_number(self, path: UnitPath) -> u32 {
 
 // Lets time pass, and vacates the slots of all the units whose fades have ended.
 internal fn Roster.advance(edit self, frames: Frames) {
-  claim if (old self).is_valid() { @is_valid() }
-  claim @now == old @now + frames and @size <= old @size
+  proved require @is_valid()
+  claim @is_valid() and @size <= old @size
+  claim @now == old @now + frames
 
   @now += frames
   @size = count_leading(@ranking[..@size], slot => not @is_vacant(slot))

@@ -21,11 +21,23 @@ pub type Table<S: Sound, State: Owned> {
   occupied: Size = 0,
 }
   claim @roster.is_valid()
+  claim @roster.size <= @occupied <= @occupants.size and @occupants.size == @roster.units.size
+
+  claim every pub method except [get] {
+    @capacity() == (old self).capacity() and @fade_length() == (old self).fade_length()
+  }
+
+  // Each unit that's playing or fading has a state, and a sound of its own kind.
+  claim every slot in @roster.in_use() {
+    @occupants[slot] is some(occupant) and occupant.sound.kind() == @roster.units[slot].node.id.kind
+  }
 
 // Makes a table with nothing playing. Fading units need slots too, so to replace one whole patch
 // with another, the capacity has to cover both. With a `fade_in` of 0, units start at full gain.
 pub fn Table.new(capacity: Capacity, fade_in: Frames, fade_out: Frames) -> Table<S, State> {
   require fade_out > 0
+  claim result.capacity() == capacity and result.fade_length() == fade_out
+  claim result.size() == 0 and every id: UnitId { not result.has(id) }
 
   Table {
     roster: Roster.new(capacity, fade_in, fade_out),
@@ -47,12 +59,43 @@ pub fn Table.bus_count(self) -> Size { @wiring.size + 1 }
 // state and takes the new sound. Any other gets its state from `start`, and those that the patch
 // leaves out begin to fade. If that wouldn't all fit, nothing changes, and `start` isn't called.
 pub fn Table.apply(edit self, patch: Patch<S>, start: fn(S) -> State) fails NoRoom {
-  claim if fails { identical(self, old self) }
+  spec before = old self
+  spec needed = before.size() + patch.nodes.count(node => not before.has(node.id))
+
+  // An edit is refused only if its units and the fading ones don't all fit, and then whole.
+  claim fails == (needed > before.capacity())
+  claim if fails { identical(self, before) } else { @size() == needed }
+
+  // A unit that's here keeps exactly its state, wherever the patch has it or if it's left out.
+  claim every id: UnitId {
+    if before.has(id) { identical(@state_of(id), before.state_of(id)) }
+  }
+
+  // Each of the patch's units has its new sound, and each newcomer has a state made from that.
+  claim if succeeds {
+    every at, node in patch.nodes {
+      identical(@sound_of(node.id), some(patch.sounds[at]))
+        and (before.has(node.id) or identical(@state_of(node.id), some(start(patch.sounds[at]))))
+    }
+  }
+
+  // The patch's units play. Any other goes on with its fade, or begins a whole one.
+  claim if succeeds {
+    every id: UnitId {
+      @has(id) == (patch.has(id) or before.has(id))
+        and @frames_left(id)
+          == if patch.has(id) or not before.has(id) {
+            none
+          } else {
+            some(before.frames_left(id) else @fade_length())
+          }
+    }
+  }
 
   // An edit changes no state but that of the units that it starts.
   claim every slot, unit in @roster.units {
-    if unit.fate is not :started and (old @occupants).get(slot) is some(some(before)) {
-      @occupants.get(slot) is some(some(after)) and identical(after.state, before.state)
+    if unit.fate is not :started and (old @occupants).get(slot) is some(some(earlier)) {
+      @occupants.get(slot) is some(some(after)) and identical(after.state, earlier.state)
     }
   }
 
@@ -60,17 +103,45 @@ pub fn Table.apply(edit self, patch: Patch<S>, start: fn(S) -> State) fails NoRo
   @wiring.rebuild(@roster)
   @occupied = max(@occupied, @roster.size)
   for at, sound in patch.sounds {
+    invariant @occupants.size == before.occupants.size
+    invariant every i in at..@roster.ranking.size {
+      identical(@occupants[@roster.ranking[i]], before.occupants[@roster.ranking[i]])
+    }
+
+    invariant every slot in 0..@occupants.size {
+      if @roster.units[slot].fate is not :started {
+        identical(@occupants[slot]?.state, before.occupants[slot]?.state)
+      }
+    }
+
+    invariant every i in 0..at {
+      slot = @roster.ranking[i]
+      @occupants[slot] is some(occupant)
+        and identical(occupant.sound, patch.sounds[i])
+        and (@roster.units[slot].fate is not :started
+          or identical(occupant.state, start(patch.sounds[i])))
+    }
+
     slot = @roster.ranking[at]
     if @roster.units[slot].fate is :started {
       @occupants[slot] = Occupant { sound, state: start(sound) }
     } else {
-      @occupant(slot).sound = sound
+      occupant_in(edit @occupants, slot).sound = sound
     }
   }
+
+  prove every slot in @roster.in_use() { @roster.slot_of(@roster.units[slot].node.id) == slot }
+  prove every id: UnitId {
+    if before.has(id) { @roster.slot_of(id) == before.roster.slot_of(id) }
+  }
+
+  prove every at, node in patch.nodes { @roster.slot_of(node.id) == @roster.ranking[at] }
 }
 
 // The state of a unit that's playing or fading. It isn't a copy, so it can be changed in place.
-pub fn Table.get(self, id: UnitId) -> edit State? { @occupant(try @roster.find(id)).state }
+pub fn Table.get(self, id: UnitId) -> edit State? {
+  occupant_in(edit @occupants, try @roster.find(id)).state
+}
 
 // How to play a unit in the coming block, or none if it's neither playing nor fading.
 pub fn Table.voice(self, id: UnitId) -> Voice? {
@@ -79,6 +150,8 @@ pub fn Table.voice(self, id: UnitId) -> Voice? {
   claim terminates
   claim Roster.id_in.calls.size <= 33 and Fade.has_died_away.calls.size <= 1
   claim if result is some(voice) { voice.id == id }
+  claim (result is not none) == @has(id)
+  claim if result is some(voice) { voice.is_fading_out() == (@frames_left(id) is not none) }
 
   @voice_in(try @roster.find(id))
 }
@@ -90,7 +163,7 @@ pub fn Table.each(edit self, play: fn(Voice, S, edit State)) {
     slot = @wiring.order[at]
     if @roster.is_vacant(slot) { continue }
     voice = @voice_in(slot)
-    edit occupant = @occupant(slot)
+    edit occupant = occupant_in(edit @occupants, slot)
     play(voice, occupant.sound, edit occupant.state)
   }
 }
@@ -103,6 +176,20 @@ pub fn Table.advance(edit self, frames: Frames) {
   claim terminates
   claim Fade.has_died_away.calls.size <= 32 and Roster.id_in never called
 
+  // A unit goes when its fade has run out and not before, and nothing else about it changes.
+  claim every id: UnitId {
+    left = (old self).frames_left(id)
+    if left is some(rest) and rest <= frames {
+      not @has(id)
+    } else {
+      identical(@occupant_of(id), (old self).occupant_of(id))
+        and @frames_left(id) == left.map(rest => rest - frames)
+    }
+  }
+
+  // Each unit that goes gives its slot back.
+  claim @size() == (old self).ids().count(id => @has(id))
+
   @roster.advance(frames)
 }
 
@@ -111,17 +198,45 @@ pub fn Table.advance(edit self, frames: Frames) {
 pub fn Table.reclaim(edit self) -> Occupant<S, State>? {
   claim never allocates
   claim never frees
+  claim every id: UnitId { identical(@occupant_of(id), (old self).occupant_of(id)) }
 
   if @occupied == @roster.size { return none }
   @occupied -= 1
   @occupants[@roster.ranking[@occupied]].take()
 }
 
-fn Table.occupant(self, slot: Slot) -> edit Occupant<S, State> {
-  @occupants[slot] else panic("each unit on the roster has been started")
+fn occupant_in<S: Sound, State: Owned>(
+  occupants: [Occupant<S, State>?],
+  slot: Slot,
+) -> edit Occupant<S, State> {
+  occupants[slot] else panic("each unit on the roster has been started")
 }
 
 fn Table.voice_in(self, slot: Slot) -> Voice {
   unit = @roster.units[slot]
   Voice.new(unit.node.id, @wiring.buses[slot], unit.fade, block_start: @roster.now)
 }
+
+// The claims are written in terms of these definitions, which are never compiled.
+
+// The units that are playing or fading.
+pub spec fn Table.ids(self) -> [UnitId] {
+  @roster.in_use().map(slot => @roster.units[slot].node.id)
+}
+
+pub spec fn Table.has(self, id: UnitId) -> Bool { @roster.slot_of(id) is not none }
+
+pub spec fn Table.occupant_of(self, id: UnitId) -> Occupant<S, State>? {
+  @occupants[try @roster.slot_of(id)]
+}
+
+pub spec fn Table.state_of(self, id: UnitId) -> State? { @occupant_of(id)?.state }
+pub spec fn Table.sound_of(self, id: UnitId) -> S? { @occupant_of(id)?.sound }
+
+// How much longer a unit will last, or none if it isn't fading out.
+pub spec fn Table.frames_left(self, id: UnitId) -> Int? {
+  fade = @roster.units[try @roster.slot_of(id)].fade
+  if fade.is_out { fade.ends - @roster.now } else { none }
+}
+
+pub spec fn Table.fade_length(self) -> Int { @roster.fade_out }
