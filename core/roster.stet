@@ -83,9 +83,23 @@ internal fn Roster.advance(edit self, frames: Frames) {
   proved require @is_valid()
   claim @is_valid() and @size <= old @size
   claim @now == old @now + frames
+  claim @size == (old self).ids().count(id => @slot_of(id) is not none)
+  claim every id: UnitId {
+    has_ended = (old self).frames_left(id) is some(left) and left <= frames
+    @slot_of(id) == if has_ended { none } else { (old self).slot_of(id) }
+  }
 
   @now += frames
   @size = count_leading(@ranking[..@size], slot => not @is_vacant(slot))
+
+  spec ids = (old self).ids()
+  proof {
+    prove @is_valid()
+    prove every rank, id in ids { (@slot_of(id) is not none) == (rank < @size) }
+    prove ids == ids[..@size] + ids[@size..]
+    prove ids[..@size].count(id => @slot_of(id) is not none) == @size
+    prove ids[@size..].count(id => @slot_of(id) is not none) == 0
+  }
 }
 
 // Makes `nodes` the patch that's playing. Afterward, nodes[i] is in the slot ranking[i].
@@ -99,34 +113,33 @@ internal fn Roster.admit(edit self, nodes: [Node]) fails NoRoom {
     @size == before.size + before.newcomers(nodes) and @size >= nodes.size
   }
 
-  // Each node has the slot that its id had, or else one that was vacant.
+  // A unit that's here keeps its slot, and only the others are started.
+  claim every id: UnitId {
+    if before.slot_of(id) is some(slot) { @slot_of(id) == slot }
+  }
+
   claim if succeeds {
     every at, node in nodes {
-      slot = @ranking[at]
-      unit = @units[slot]
-      unit.node.id == node.id
-        and not unit.fade.is_out
-        and if before.slot_of(node.id) is some(own) {
-          slot == own and unit.fate is :kept
-        } else {
-          not before.in_use().has(slot) and unit.fate is :started
-        }
+      @slot_of(node.id) == @ranking[at]
+        and @frames_left(node.id) is none
+        and (@units[@ranking[at]].fate is :started) == (before.slot_of(node.id) is none)
     }
   }
 
-  // The other units were here already, and are fading out.
+  // A unit that's left out goes on with its fade, or begins a whole one.
   claim if succeeds {
-    every rank in nodes.size..@size {
-      slot = @ranking[rank]
-      before.in_use().has(slot)
-        and @units[slot].fate is :vanished
-        and is_fading_from(before.units[slot], @units[slot], @now + @fade_out)
+    every id: UnitId {
+      if not nodes.any(node => node.id == id) {
+        @slot_of(id) == before.slot_of(id)
+          and (@slot_of(id) is none or @frames_left(id) == (before.frames_left(id) else @fade_out))
+      }
     }
   }
 
-  // No unit is lost.
-  claim every slot in before.in_use() {
-    @in_use().has(slot) and @units[slot].node.id == before.units[slot].node.id
+  claim if succeeds {
+    every slot in @ranking[nodes.size..@size] {
+      before.in_use().has(slot) and before.units[slot].node.id == @units[slot].node.id
+    }
   }
 
   if @refusal(nodes) is some(no_room) { fail no_room }
@@ -182,6 +195,18 @@ internal fn Roster.admit(edit self, nodes: [Node]) fails NoRoom {
   }
 
   @adopt_ranking(new_size)
+
+  proof {
+    prove every slot in @in_use() { @slot_of(@units[slot].node.id) == slot }
+    prove every slot in before.in_use() { @slot_of(before.units[slot].node.id) == slot }
+    prove every at, node in nodes {
+      @ranking[at] == staying[at] and @slot_of(node.id) == staying[at]
+    }
+
+    prove every id: UnitId {
+      if @slot_of(id) is some(slot) { staying.has(slot) or leaving.has(slot) }
+    }
+  }
 }
 
 // Puts the slots that `next_ranking` lists in use, and indexes them.
@@ -350,6 +375,16 @@ fn Roster.fade_vanished(edit self, from_rank: Size) {
 // The slots of the units that are playing or fading.
 internal spec fn Roster.in_use(self) -> [Slot] { @ranking[..min(@size, @ranking.size)] }
 
+internal spec fn Roster.ids(self) -> [UnitId] {
+  @in_use().map(slot => @indexed_ids.get(slot) else UnitId { path: root, kind: 0 })
+}
+
+// How much longer a unit will last, or none if it isn't fading out.
+internal spec fn Roster.frames_left(self, id: UnitId) -> Int? {
+  fade = (try @units.get(try @slot_of(id))).fade
+  if fade.is_out { fade.ends - @now } else { none }
+}
+
 // What `find` should answer, without an index.
 internal spec fn Roster.slot_of(self, id: UnitId) -> Slot? {
   slot_among(@in_use(), @indexed_ids, id)
@@ -389,6 +424,12 @@ spec fn Roster.has_each_slot_once(self) -> Bool {
 }
 
 spec fn is_index_of(index: SlotIndex, slots: [Slot], ids: [UnitId]) -> Bool {
+  opaque
+
+  claim if result {
+    (every slot in slots { slot < ids.size }) and slots.all_distinct(slot => ids.get(slot))
+  }
+
   (every slot in slots { slot < ids.size })
     and slots.all_distinct(slot => ids.get(slot))
     and index.holds(slots, slot => ids.get(slot) else UnitId { path: root, kind: 0 })

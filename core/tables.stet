@@ -20,7 +20,7 @@ pub type Table<S: Sound, State: Owned> {
   // The slots that are ranked from the roster's size up to here still hold removed units' states.
   occupied: Size = 0,
 }
-  claim @roster.is_valid()
+  claim @roster.is_valid() and @wiring.lists_units_of(@roster)
   claim @roster.size <= @occupied <= @occupants.size and @occupants.size == @roster.units.size
 
   claim every pub method except [get] {
@@ -129,13 +129,6 @@ pub fn Table.apply(edit self, patch: Patch<S>, start: fn(S) -> State) fails NoRo
       occupant_in(edit @occupants, slot).sound = sound
     }
   }
-
-  prove every slot in @roster.in_use() { @roster.slot_of(@roster.units[slot].node.id) == slot }
-  prove every id: UnitId {
-    if before.has(id) { @roster.slot_of(id) == before.roster.slot_of(id) }
-  }
-
-  prove every at, node in patch.nodes { @roster.slot_of(node.id) == @roster.ranking[at] }
 }
 
 // The state of a unit that's playing or fading. It isn't a copy, so it can be changed in place.
@@ -159,13 +152,54 @@ pub fn Table.voice(self, id: UnitId) -> Voice? {
 // Calls `play` once for each unit that's playing or fading, after all the units that feed it. A
 // fading unit has the sound that it was last declared with.
 pub fn Table.each(edit self, play: fn(Voice, S, edit State)) {
+  // Each unit is played once, with its own sound and state.
+  claim before play_unit<S, State>(voice, occupant) {
+    identical(some(occupant), (old self).occupant_of(voice.id))
+      and voice.is_fading_out() == ((old self).frames_left(voice.id) is not none)
+  }
+
+  claim before play_unit<S, State>(voice) {
+    not any play_unit<S, State>(earlier) returned _ { earlier.id == voice.id }
+  }
+
+  claim every id: UnitId {
+    not @has(id) or any play_unit<S, State>(voice) returned _ { voice.id == id }
+  }
+
   for at in 0..@wiring.size {
+    invariant @occupants.size == old @occupants.size
+    invariant every slot in @roster.in_use() {
+      @occupants[slot] is some(occupant)
+        and identical(some(occupant.sound), (old @occupants)[slot]?.sound)
+    }
+
+    invariant every slot in @roster.in_use() {
+      @wiring.order[..at].has(slot) or identical(@occupants[slot], (old @occupants)[slot])
+    }
+
+    invariant every play_unit<S, State>(played) returned _ {
+      @roster.slot_of(played.id) is some(slot) and @wiring.order[..at].has(slot)
+    }
+
+    invariant every id: UnitId {
+      not (@roster.slot_of(id) is some(slot) and @wiring.order[..at].has(slot))
+        or any play_unit<S, State>(played) returned _ { played.id == id }
+    }
+
     slot = @wiring.order[at]
     if @roster.is_vacant(slot) { continue }
     voice = @voice_in(slot)
-    edit occupant = occupant_in(edit @occupants, slot)
-    play(voice, occupant.sound, edit occupant.state)
+    play_unit(voice, edit occupant_in(edit @occupants, slot), play)
   }
+}
+
+// A claim can't name the calls of a closure, so `each` makes them through this.
+fn play_unit<S: Sound, State: Owned>(
+  voice: Voice,
+  edit occupant: Occupant<S, State>,
+  play: fn(Voice, S, edit State),
+) {
+  play(voice, occupant.sound, edit occupant.state)
 }
 
 // Call this after each audio block. It moves the fades on, and removes the units that have gone
@@ -220,9 +254,7 @@ fn Table.voice_in(self, slot: Slot) -> Voice {
 // The claims are written in terms of these definitions, which are never compiled.
 
 // The units that are playing or fading.
-pub spec fn Table.ids(self) -> [UnitId] {
-  @roster.in_use().map(slot => @roster.units[slot].node.id)
-}
+pub spec fn Table.ids(self) -> [UnitId] { @roster.ids() }
 
 pub spec fn Table.has(self, id: UnitId) -> Bool { @roster.slot_of(id) is not none }
 
@@ -234,9 +266,6 @@ pub spec fn Table.state_of(self, id: UnitId) -> State? { @occupant_of(id)?.state
 pub spec fn Table.sound_of(self, id: UnitId) -> S? { @occupant_of(id)?.sound }
 
 // How much longer a unit will last, or none if it isn't fading out.
-pub spec fn Table.frames_left(self, id: UnitId) -> Int? {
-  fade = @roster.units[try @roster.slot_of(id)].fade
-  if fade.is_out { fade.ends - @roster.now } else { none }
-}
+pub spec fn Table.frames_left(self, id: UnitId) -> Int? { @roster.frames_left(id) }
 
 pub spec fn Table.fade_length(self) -> Int { @roster.fade_out }

@@ -22,6 +22,8 @@ internal type Wiring {
 }
 
 internal fn Wiring.new(capacity: Capacity) -> Wiring {
+  claim result.size == 0
+
   Wiring {
     order: List.filled(capacity, Slot(0)),
     buses: List.filled(capacity, Buses { input: master_bus, output: master_bus }),
@@ -32,6 +34,9 @@ internal fn Wiring.new(capacity: Capacity) -> Wiring {
 // No unit outlasts the last one at its parent's path. So every parent has a bus, and every depth is
 // less than the number of units.
 internal fn Wiring.rebuild(edit self, roster: Roster) {
+  proved require roster.is_valid()
+  claim @lists_units_of(roster)
+
   slots = roster.ranking[..roster.size]
   @size = slots.size
   group_slots(
@@ -46,4 +51,12 @@ internal fn Wiring.rebuild(edit self, roster: Roster) {
     output = if node.depth == 0 { master_bus } else { 1 + roster.path_number(node.parent) }
     @buses[slot] = Buses { input: 1 + roster.path_number(node.id.path), output }
   }
+}
+
+// The order has each unit on the roster once, and otherwise only slots that have been vacated.
+internal spec fn Wiring.lists_units_of(self, roster: Roster) -> Bool {
+  @size <= @order.size
+    and @order[..@size].all_distinct(slot => slot)
+    and (every slot in @order[..@size] { roster.ranking.has(slot) })
+    and every slot in roster.in_use() { @order[..@size].has(slot) }
 }
