@@ -3,7 +3,7 @@
 
 import ./core/fades
 import ./core/roster
-import ./legato { Frames, Occupant, Patch, Sound, Table, UnitId }
+import ./legato { Capacity, Frames, NoRoom, Occupant, Patch, Sound, Table, UnitId }
 
 pub data Tone { kind: Int, hz: Int }
 
@@ -64,4 +64,99 @@ pub fn reclaim_a_tape(edit units: Tapes) -> Occupant<Tone, List<Int>>? {
   claim terminates
 
   units.reclaim()
+}
+
+// Declares a named unit among any others, and a first unnamed unit inside it.
+fn declare_voice(edit patch: Patch<Tone>, name: Str, outer: Tone, inner: Tone) -> (UnitId, UnitId) {
+  parent = patch.add(outer, name)
+  (parent, patch.add(inner, inside: parent))
+}
+
+pub fn reorder(
+  edit units: Tapes,
+  take first: Patch<Tone>,
+  take second: Patch<Tone>,
+  name: Str,
+  outer: Tone,
+  inner: Tone,
+) -> Bool {
+  // Whichever siblings come before a named unit in two patches, neither it nor its child restarts.
+  claim if succeeds { result }
+
+  (parent, child) = declare_voice(edit first, name, outer, inner)
+  units.apply(first, _ => [1])
+  before = (copy units.get(parent), copy units.get(child))
+
+  (moved_parent, moved_child) = declare_voice(edit second, name, outer, inner)
+  units.apply(second, _ => [2])
+  before.0 is not none
+    and units.get(moved_parent) == before.0
+    and before.1 is not none
+    and units.get(moved_child) == before.1
+}
+
+pub type Step = evaluate(Patch<Tone>) | play(UnitId) | advance(Frames) | reclaim
+
+// The kind of the sound that a state was made for, and how many blocks it has played.
+pub data Stamped { kind: Int, blocks: u64 = 0 }
+
+pub fn perform(capacity: Capacity, fade_in: Frames, fade_out: Frames, steps: [Step]) -> Bool {
+  // Whatever a performer does, no unit is found with a state that was made for another kind.
+  require fade_out > 0
+  claim result
+
+  var units = Table<Tone, Stamped>.new(capacity, fade_in, fade_out), is_unmixed = true
+  for step in steps {
+    invariant is_unmixed and has_right_stamps(units)
+
+    match step {
+      :evaluate(patch) => units.apply(patch, tone => Stamped { kind: tone.kind }) catch NoRoom(_) {}
+      :play(id) => if edit units.get(id) is some(state) {
+        if state.kind != id.kind { is_unmixed = false }
+        state.blocks = state.blocks +% 1
+      }
+      :advance(frames) => units.advance(frames)
+      :reclaim => _ = units.reclaim()
+    }
+  }
+
+  is_unmixed
+}
+
+spec fn has_right_stamps(units: Table<Tone, Stamped>) -> Bool {
+  every id: UnitId {
+    if units.state_of(id) is some(state) { state.kind == id.kind }
+  }
+}
+
+pub fn delete(edit units: Tapes, id: UnitId, patch: Patch<Tone>, later: [Step]) -> Int {
+  // A deleted unit is there for exactly its fade, whatever else happens, unless it's declared
+  // again.
+  proved require units.has(id) and units.frames_left(id) is none and not patch.has(id)
+  proved require every step in later {
+    if step is :evaluate(other) { not other.has(id) }
+  }
+
+  claim if succeeds {
+    (units.get(id) is not none) == (result < units.fade_length())
+  }
+
+  units.apply(patch, _ => [])
+  var frames_since = 0
+  for step in later {
+    invariant frames_since >= 0 and units.has(id) == (frames_since < units.fade_length())
+    invariant if units.has(id) { units.frames_left(id) == units.fade_length() - frames_since }
+
+    match step {
+      :evaluate(other) => units.apply(other, _ => []) catch NoRoom(_) {}
+      :play(_) => units.each((_, tone, edit tape) => tape.push(tone.hz))
+      :advance(frames) => {
+        units.advance(frames)
+        frames_since += frames
+      }
+      :reclaim => _ = units.reclaim()
+    }
+  }
+
+  frames_since
 }

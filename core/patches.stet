@@ -25,7 +25,7 @@ pub type Patch<S: Sound> {
 
   // No two units have the same path.
   claim @nodes.all_distinct(node => node.id.path)
-  claim every node in @nodes { @branches.has(node.id.path) }
+  claim every path: UnitPath { @branches.has(path) == @has_path(path) }
 
 pub type PatchError = duplicate_name(Text) | unknown_parent
 
@@ -39,7 +39,7 @@ PatchError is Shown {
 }
 
 pub fn Patch.new() -> Patch<S> {
-  claim result.nodes.size == 0
+  claim result.nodes.size == 0 and every path: UnitPath { result.unnamed_in(path) == 0 }
 
   Patch { nodes: [], sounds: [], branches: Map.of_pairs([(root, Branch { child_depth: 0 })]) }
 }
@@ -60,6 +60,18 @@ pub fn Patch.add(edit self, take sound: S, name: Str? = none, inside: UnitId? = 
 
   // A named unit's path owes nothing to its siblings, or to when it's declared.
   claim if succeeds and name is some(label) { result.path == above.named(label) }
+
+  // An unnamed one's is its position, which only the unnamed siblings before it move on.
+  claim if succeeds and name is none { result.path == above.at((old self).unnamed_in(above)) }
+  claim if succeeds {
+    every path: UnitPath {
+      @unnamed_in(path) == (old self).unnamed_in(path) + Int(name is none and path == above)
+    }
+  }
+
+  claim fails
+    == (not (old self).has_path(above)
+      or (name is some(label) and (old self).has_path(above.named(label))))
 
   parent = inside?.path else root
   edit branch = @branches.get(parent) else fail :unknown_parent
@@ -83,7 +95,16 @@ pub fn Patch.add(edit self, take sound: S, name: Str? = none, inside: UnitId? = 
   id
 }
 
-// Whether the patch declares this unit. Only claims can use it.
+// The claims are written in terms of these definitions, which are never compiled.
+
 pub spec fn Patch.has(self, id: UnitId) -> Bool {
   any node in @nodes { node.id == id }
+}
+
+spec fn Patch.has_path(self, path: UnitPath) -> Bool {
+  path == root or any node in @nodes { node.id.path == path }
+}
+
+pub spec fn Patch.unnamed_in(self, parent: UnitPath) -> Size {
+  @branches.get(parent)?.unnamed_children else 0
 }
