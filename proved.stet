@@ -30,6 +30,12 @@ pub fn look_up(units: Tapes, id: UnitId) -> read List<Int>? {
   units.get(id)
 }
 
+// So an edit that fits is never refused for slots that no unit holds.
+pub proof fn size_counts_the_units(units: Tapes) {
+  claim units.size() == units.ids().size and units.ids().all_distinct(id => id)
+  claim every id: UnitId { units.has(id) == units.ids().has(id) }
+}
+
 pub data Watched { was_playing: Bool, before: List<Int>?, after: List<Int>? }
 
 pub fn watch_a_cleanup(edit units: Tapes, frames: Frames, id: UnitId) -> Watched {
@@ -129,34 +135,32 @@ spec fn has_right_stamps(units: Table<Tone, Stamped>) -> Bool {
   }
 }
 
-pub fn delete(edit units: Tapes, id: UnitId, patch: Patch<Tone>, later: [Step]) -> Int {
-  // A deleted unit is there for exactly its fade, whatever else happens, unless it's declared
-  // again.
+pub fn delete(edit units: Tapes, id: UnitId, patch: Patch<Tone>, later: [Step]) {
   proved require units.has(id) and units.frames_left(id) is none and not patch.has(id)
   proved require every step in later {
     if step is :evaluate(other) { not other.has(id) }
   }
 
+  // A deleted unit that isn't declared again lasts exactly its fade, whatever else happens.
   claim if succeeds {
-    (units.get(id) is not none) == (result < units.fade_length())
+    (units.get(id) is not none) == (frames_in(later) < units.fade_length())
   }
 
   units.apply(patch, _ => [])
-  var frames_since = 0
-  for step in later {
-    invariant frames_since >= 0 and units.has(id) == (frames_since < units.fade_length())
-    invariant if units.has(id) { units.frames_left(id) == units.fade_length() - frames_since }
+  for at, step in later {
+    spec left = units.fade_length() - frames_in(later[..at])
+
+    invariant if left > 0 { units.frames_left(id) == left } else { not units.has(id) }
 
     match step {
       :evaluate(other) => units.apply(other, _ => []) catch NoRoom(_) {}
       :play(_) => units.each((_, tone, edit tape) => tape.push(tone.hz))
-      :advance(frames) => {
-        units.advance(frames)
-        frames_since += frames
-      }
+      :advance(frames) => units.advance(frames)
       :reclaim => _ = units.reclaim()
     }
   }
+}
 
-  frames_since
+spec fn frames_in(steps: [Step]) -> Int {
+  steps.sum(step => if step is :advance(frames) { frames } else { 0 })
 }
