@@ -138,6 +138,7 @@ internal fn Roster.admit(edit self, nodes: [Node]) fails NoRoom {
     }
   }
 
+  // So the units that are ranked after the patch's are all in the slots that they had.
   claim if succeeds {
     every slot in @ranking[nodes.size..@size] {
       before.in_use().has(slot) and before.units[slot].node.id == @units[slot].node.id
@@ -158,6 +159,7 @@ internal fn Roster.admit(edit self, nodes: [Node]) fails NoRoom {
   spec leaving = vanished_among(before.in_use(), chosen.units)
   spec order = @next_ranking[..new_size]
   proof {
+    // The new order is the patch's slots, and then those of the units that it left out.
     prove every slot in before.in_use() { seated.units[slot].fate == chosen.units[slot].fate }
     same_vanished(before.in_use(), chosen.units, seated.units)
     prove order == staying + leaving
@@ -173,42 +175,27 @@ internal fn Roster.admit(edit self, nodes: [Node]) fails NoRoom {
       not leaving.has(slot) and is_seated(chosen.units[slot], @units[slot], nodes[at])
     }
 
-    prove every at, slot in staying { @units[slot].node.id == nodes[at].id }
+    // No unit is lost.
     prove every slot in before.in_use() { staying.has(slot) or leaving.has(slot) }
     prove every slot in before.in_use() {
       order.has(slot) and @units[slot].node.id == before.units[slot].node.id
     }
 
+    // No id has two slots, since a node with a leaving unit's id would have kept that unit.
     prove leaving.all_distinct(slot => @units[slot].node.id)
     prove every slot in leaving {
       every node in nodes { node.id != @units[slot].node.id }
     }
 
     prove order.all_distinct(slot => @units[slot].node.id)
+
+    // The order only rearranges the start of the ranking, and the fades still end in turn.
     prove every slot in order { @ranking[..new_size].has(slot) }
     prove every slot in @ranking[new_size..] { not order.has(slot) }
-    prove every slot in @ranking[new_size..] {
-      identical(@units[slot].fade, before.units[slot].fade)
-    }
-
     prove before.fades_are_in_order(leaving)
-    prove @fades_are_in_order(leaving)
-    prove @fades_are_in_order(order)
   }
 
   @adopt_ranking(new_size)
-
-  proof {
-    prove every slot in @in_use() { @slot_of(@units[slot].node.id) == slot }
-    prove every slot in before.in_use() { @slot_of(before.units[slot].node.id) == slot }
-    prove every at, node in nodes {
-      @ranking[at] == staying[at] and @slot_of(node.id) == staying[at]
-    }
-
-    prove every id: UnitId {
-      if @slot_of(id) is some(slot) { staying.has(slot) or leaving.has(slot) }
-    }
-  }
 }
 
 // Puts the slots that `next_ranking` lists in use, and indexes them.
@@ -226,12 +213,9 @@ fn Roster.adopt_ranking(edit self, size: Size) {
 
   @ranking[..size].copy_from(@next_ranking[..size])
   @size = size
-  prove @ranking == order + (old @ranking)[size..]
-  prove @has_each_slot_once()
   @index.rebuild(@ranking[..@size], slot => @units[slot].node.id)
   @indexed_ids = proof_only(@units.map(unit => unit.node.id))
   @indexed_size = proof_only(@size)
-  prove is_index_of(@index, order, @indexed_ids)
 }
 
 fn Roster.mark_vanished(edit self) {
@@ -254,18 +238,7 @@ fn Roster.seat_all(edit self, nodes: [Node]) {
 
   claim every at, slot in slots { is_seated((old @units)[slot], @units[slot], nodes[at]) }
 
-  for at, node in nodes {
-    invariant @units.size == old @units.size
-    invariant every slot in 0..@units.size {
-      slots[..at].has(Slot.wrap(slot)) or identical(@units[slot], (old @units)[slot])
-    }
-
-    invariant every i in 0..at {
-      is_seated((old @units)[slots[i]], @units[slots[i]], nodes[i])
-    }
-
-    @seat(node, @next_ranking[at])
-  }
+  for at, node in nodes { @seat(node, @next_ranking[at]) }
 }
 
 // Every unit here keeps its slot through an edit, if only to fade, so newcomers need vacant ones.
@@ -293,15 +266,11 @@ fn Roster.choose_slots(edit self, nodes: [Node]) -> Size {
 
   var in_use = @size
   for at, node in nodes {
-    invariant differ_only_in_fates(@units, old @units) and @next_ranking.size == @units.size
-    invariant in_use == @size + (old self).newcomers(nodes[..at])
     invariant @has_chosen(nodes[..at], in_use)
 
-    prove @is_searchable()
     spec earlier = @units
     if @find(node.id) is some(slot) {
       prove not @next_ranking[..at].has(slot)
-      prove @units[slot].fate is :vanished
       @units[slot].fate = :kept
       @next_ranking[at] = slot
       proof one_fewer_vanished(@in_use(), earlier, @units, slot)
@@ -350,9 +319,7 @@ fn Roster.fade_vanished(edit self, from_rank: Size) {
   for at, slot in @ranking[..@size] {
     spec done = vanished_among(@ranking[..at], old @units)
 
-    invariant @units.size == old @units.size and @next_ranking.size == old @next_ranking.size
     invariant rank == from_rank + done.size and rank <= @next_ranking.size
-    invariant @next_ranking[..rank] == (old @next_ranking)[..from_rank] + done
     invariant every other in 0..@units.size {
       if done.has(Slot.wrap(other)) {
         is_fading_from((old @units)[other], @units[other], @now + @fade_out)

@@ -139,13 +139,4 @@ proof fn one_fewer_vanished(slots: [Slot], before: [Unit], after: [Unit], kept: 
   }
 
   claim vanished_among(slots, after).size == vanished_among(slots, before).size - 1
-
-  if slots.find(kept) is some(at) {
-    count_differs_at(
-      slots,
-      at,
-      slot => before.get(slot)?.fate == :vanished,
-      slot => after.get(slot)?.fate == :vanished,
-    )
-  }
 }

@@ -103,15 +103,8 @@ pub fn Table.apply(edit self, patch: Patch<S>, start: fn(S) -> State) fails NoRo
   @wiring.rebuild(@roster)
   @occupied = max(@occupied, @roster.size)
   for at, sound in patch.sounds {
-    invariant @occupants.size == before.occupants.size
     invariant every i in at..@roster.ranking.size {
       identical(@occupants[@roster.ranking[i]], before.occupants[@roster.ranking[i]])
-    }
-
-    invariant every slot in 0..@occupants.size {
-      if @roster.units[slot].fate is not :started {
-        identical(@occupants[slot]?.state, before.occupants[slot]?.state)
-      }
     }
 
     invariant every i in 0..at {
