@@ -58,7 +58,7 @@ To make real sound, start from demo/synth.stet, a synthesizer with echoes and fi
 
 **Threads.** Declaring a patch allocates, and can be done anywhere. A table has one owner, who applies edits between blocks. If your sounds or states own memory, `apply` allocates and frees as it copies sounds, calls `start` and drops unreclaimed states. To avoid that, keep sounds plain, and have `start` draw from a pool that `reclaim` refills.
 
-**Hashes.** A path is known only by a 128-bit hash, and we assume that no two collide. Kinds are compared exactly.
+**Hashes.** A path is known only by a 128-bit hash, and we assume that no two collide. If two in one patch ever did, `add` would panic. Kinds are compared exactly.
 
 ## Speed
 A lookup usually reads one slot, and at worst makes one binary search. Cleanup is one binary search, however many fades end at once. These times are from bench/main.stet, for a patch of 1,024 units. A block of 128 frames at 48 kHz lasts 2,667 µs.
@@ -68,12 +68,29 @@ A lookup usually reads one slot, and at worst makes one binary search. Cleanup i
 | 10 ns | 25 ns | 4 µs | 55 µs | 105 µs |
 
 ## What's proved
-These are checked for the sound and state types in proved.stet, and say nothing of a call that panics.
-- A refused edit leaves the table exactly as it was.
-- An edit changes no state but that of the units that it has found to be new. Finding which those are is only tested.
-- `advance` changes no surviving unit's state, and a unit that isn't fading out can still be looked up after it.
+The claims are on `Patch.add` and the table's calls, and proved.stet has the laws that span several calls.
+
+**State**
+- An edit leaves exactly as it was the state of every unit that's playing or fading, wherever the new patch has that path and kind, or if it leaves it out. So do `advance` and `reclaim`, for each unit that remains. Each of the patch's units gets its new sound, and each newcomer gets the state that `start` makes from its own sound.
+- A named unit's path depends only on its name and its parent's path, so reordering its siblings restarts neither it nor what's inside it. An unnamed unit's depends only on its parent's path and the number of unnamed siblings before it.
+- An id has exactly its sound's kind, and no unit ever has a sound of another kind, or is found with a state that was started for one.
+- `get` finds each unit that's playing or fading and no other, returns that unit's state, and never panics. `each` visits each of those units once, with its own sound and state.
+
+**Room and fades**
+- An edit is refused if its units and those that would be fading outnumber the slots, and never otherwise. A refused edit leaves the table exactly as it was.
+- A deleted unit stays until `fade_out` frames have passed, whatever other edits come, unless it's declared again. The `advance` that ends its fade removes it and frees its slot. No other unit is ever removed.
+
+**Work**
+- However large the table is, the search in `get` or `voice` reads at most 33 ids and one fade, and the one in `advance` reads at most 32 fades.
 - `get`, `voice`, `advance` and `reclaim` always end, and never allocate or free. With a plain sound and state, nor do `apply` and `each`, apart from what your closures do.
 
-**Only tested,** mostly against a plain version with no hashing (tests/model.tests): that a unit with the same path and kind keeps its state, that named units survive reordering, that state never passes between kinds, that an edit is refused exactly when it won't fit, and the fades and the wiring. Another test counts a lookup's reads when every unit is in one bucket. The bound on cleanup's work is only timed. The demo's tests listen for clicks, and test/large.stet fills a table of 400,000 slots.
+**Where the proofs stop**
+- They're checked for the sound types, state types and closures in this project, which include states that own memory. To have one checked for yours, put a claim on your own function that makes the call.
+- They say nothing of a call that panics. That calls other than `get` don't panic is only tested.
+- They know a unit by its path's hash. That different paths have different hashes is assumed, and tested on a few thousand.
+- The limits on reads count the calls of `Roster.id_in` and `Fade.has_died_away`, and not other work. test/steady.stet times the whole calls, in tables of 16 and 262,144 units.
+- The claims on `each` end at `play_unit`, a one-line helper. That it calls your closure is only tested.
 
-**Checked at run time:** indexes, the ranges of capacities and lengths, that `fade_out` is at least 1, and overflow of the frame count, which takes six million years at 48 kHz.
+**Only tested,** mostly against a plain version with no hashing (tests/model.tests): the gains, at every frame and for many lengths of fade; the buses, and that children play before their parents; the numbers in a `NoRoom`, and that a refused edit doesn't call `start`; and which states `reclaim` hands back. The demo's tests listen for clicks, and test/large.stet fills a table of 400,000 slots.
+
+**Checked at run time:** indexes, the ranges of capacities and lengths, that `fade_out` is at least 1, that no two paths in one patch have the same hash, and overflow of the frame count, which takes six million years at 48 kHz.
