@@ -74,7 +74,7 @@ The claims are on `Patch.add` and the table's calls, and proved.stet has the law
 - An edit leaves exactly as it was the state of every unit that's playing or fading, wherever the new patch has that path and kind, or if it leaves it out. So do `advance` and `reclaim`, for each unit that remains. Each of the patch's units gets its new sound, and each newcomer gets the state that `start` makes from its own sound.
 - A named unit's path depends only on its name and its parent's path, so reordering its siblings restarts neither it nor what's inside it. An unnamed unit's depends only on its parent's path and the number of unnamed siblings before it.
 - An id has exactly its sound's kind, and no unit ever has a sound of another kind, or is found with a state that was started for one.
-- `get` finds each unit that's playing or fading and no other, returns that unit's state, and never panics. `each` visits each of those units once, with its own sound and state.
+- `get` finds each unit that's playing or fading and no other, returns that unit's state, and never panics. `each` visits each of those units once, with its own sound and state, and keeps what you leave in that state.
 
 **Room and fades**
 - An edit is refused if its units and those that would be fading outnumber the slots, and never otherwise. A refused edit leaves the table exactly as it was.

@@ -159,7 +159,18 @@ pub fn Table.each(edit self, play: fn(Voice, S, edit State)) {
     not @has(id) or any play_unit<S, State>(voice) returned _ { voice.id == id }
   }
 
+  // What `play` leaves in a state stays there, and no unit comes, goes or begins to fade.
+  claim every play_unit<S, State>(voice, occupant) returned _ {
+    identical(some(occupant), @occupant_of(voice.id))
+  }
+
+  claim identical(@roster, old @roster)
+
   for at in 0..@wiring.size {
+    invariant every play_unit<S, State>(played, left) returned _ {
+      @roster.slot_of(played.id) is some(slot) and identical(some(left), @occupants[slot])
+    }
+
     invariant @occupants.size == old @occupants.size
     invariant every slot in @roster.in_use() {
       @occupants[slot] is some(occupant)
