@@ -181,8 +181,9 @@ internal fn Roster.admit(edit self, nodes: [Node]) fails NoRoom {
       order.has(slot) and @units[slot].node.id == before.units[slot].node.id
     }
 
-    // No id has two slots, since a node with a leaving unit's id would have kept that unit.
     prove leaving.all_distinct(slot => @units[slot].node.id)
+
+    // No id has two slots, since a node with a leaving unit's id would have kept that unit.
     prove every slot in leaving {
       every node in nodes { node.id != @units[slot].node.id }
     }
