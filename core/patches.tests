@@ -30,3 +30,16 @@ test "a parent has to be declared again in each patch" {
   expect patch.add(sine, inside: space) fails :unknown_parent
   expect patch.nodes.is_empty()
 }
+
+test "a unit of another kind at a parent's path doesn't stand in for it" {
+  var earlier = Patch<Toy>.new(), patch = Patch<Toy>.new()
+  space = earlier.add(echo)
+  _ = patch.add(sine)
+  expect patch.add(sine, inside: space) fails :unknown_parent
+  expect patch.nodes.size == 1
+}
+
+test "no id at the root's path is a parent" {
+  var patch = Patch<Toy>.new()
+  expect patch.add(sine, inside: UnitId { path: root, kind: each(0, 1) }) fails :unknown_parent
+}
