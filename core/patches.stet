@@ -69,8 +69,9 @@ pub fn Patch.add(edit self, take sound: S, name: Str? = none, inside: UnitId? = 
     }
   }
 
+  // It's refused exactly when its parent isn't a unit of this patch, or a sibling has its name.
   claim fails
-    == (not (old self).has_path(above)
+    == ((inside is some(outer) and not (old self).has(outer))
       or (name is some(label) and (old self).has_path(above.named(label))))
 
   parent = inside?.path else root
