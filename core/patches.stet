@@ -12,8 +12,9 @@ pub trait Sound: Owned + Copy {
 // Where a unit stands in its tree. A top unit's depth is 0, and its parent is the root.
 internal data Node { id: UnitId, parent: UnitPath, depth: Size }
 
-// What the next child of a path needs to know.
-type Branch { child_depth: Size, unnamed_children: Size = 0 }
+// What the next child of a path needs to know. The kind is that of the unit there, and the root
+// has none.
+type Branch { kind: Int?, child_depth: Size, unnamed_children: Size = 0 }
 
 pub type Patch<S: Sound> {
   internal readonly nodes: List<Node>,
@@ -25,7 +26,11 @@ pub type Patch<S: Sound> {
 
   // No two units have the same path.
   claim @nodes.all_distinct(node => node.id.path)
+
+  // The branches are those of the root and the units.
   claim every path: UnitPath { @branches.has(path) == @has_path(path) }
+  claim @branches.get(root)?.kind is none
+  claim every node in @nodes { @branches.get(node.id.path)?.kind == node.id.kind }
 
 pub type PatchError = duplicate_name(Text) | unknown_parent
 
@@ -41,7 +46,8 @@ PatchError is Shown {
 pub fn Patch.new() -> Patch<S> {
   claim result.nodes.size == 0 and every path: UnitPath { result.unnamed_in(path) == 0 }
 
-  Patch { nodes: [], sounds: [], branches: Map.of_pairs([(root, Branch { child_depth: 0 })]) }
+  top = Branch { kind: none, child_depth: 0 }
+  Patch { nodes: [], sounds: [], branches: Map.of_pairs([(root, top)]) }
 }
 
 // Declares a unit, inside one that's already in this patch or else at the top. A unit with no name
@@ -76,6 +82,7 @@ pub fn Patch.add(edit self, take sound: S, name: Str? = none, inside: UnitId? = 
 
   parent = inside?.path else root
   edit branch = @branches.get(parent) else fail :unknown_parent
+  if branch.kind != inside?.kind { fail :unknown_parent }
   depth = branch.child_depth
   path = if name is some(label) {
     named = parent.named(label)
@@ -87,7 +94,7 @@ pub fn Patch.add(edit self, take sound: S, name: Str? = none, inside: UnitId? = 
   }
 
   id = UnitId { path, kind: sound.kind() }
-  if @branches.put(path, Branch { child_depth: depth + 1 }) is not none {
+  if @branches.put(path, Branch { kind: id.kind, child_depth: depth + 1 }) is not none {
     panic("no two paths have the same hash")
   }
 
