@@ -79,6 +79,11 @@ pub fn Table.apply(edit self, patch: Patch<S>, start: fn(S) -> State) fails NoRo
     }
   }
 
+  // A unit that's left out fades with the sound that it had.
+  claim every id: UnitId {
+    if not patch.has(id) { identical(@sound_of(id), before.sound_of(id)) }
+  }
+
   // The patch's units play. Any other goes on with its fade, or begins a whole one.
   claim if succeeds {
     every id: UnitId {
