@@ -122,12 +122,14 @@ fn declare(lines: [Line]) -> (Patch<Toy>, List<Declared>) {
   (patch, all)
 }
 
-// `paths` has every unit that was ever declared, even in an edit that was refused.
+// `paths` has every unit that was ever declared, even in an edit that was refused. `owed` is how
+// many of the removed states must still be there to reclaim, since each newcomer may drop one.
 type Both {
   real: Table<Toy, State>,
   fades: Fades,
   plain: List<PlainUnit> = [],
   removed: List<State> = [],
+  owed: Size = 0,
   paths: Map<UnitId, Text> = Map(),
 }
 
@@ -137,7 +139,14 @@ fn Both.evaluate(edit self, lines: [Line], step: Int) {
   next = plain_edit(@plain, declared, step, @fades)
   capacity = @real.capacity()
   if next.size <= capacity {
-    @real.apply(patch, toy => State { kind: toy.kind, born: step })
+    var starts = 0
+    @real.apply(patch, toy => {
+      starts += 1
+      State { kind: toy.kind, born: step }
+    })
+
+    expect starts == next.size - @plain.size
+    @owed = max(@owed - starts, 0)
     @plain = next
   } else {
     later = plain_edit(@plain.filter(unit => not unit.is_leaving), declared, step, @fades)
@@ -173,10 +182,16 @@ fn Both.play(edit self, frames: Frames) {
   }
 
   for _ in 0..frames { plain_frame(edit @plain, edit @removed) }
+  @owed += played - @plain.size
 }
 
 fn Both.reclaim(edit self) {
-  state = @real.reclaim()?.state else return
+  state = @real.reclaim()?.state else {
+    expect @owed == 0
+    return
+  }
+
+  @owed = max(@owed - 1, 0)
   @removed.remove(
     @removed.find(state) else panic("that state is in use, or was handed back already")
   )
