@@ -47,16 +47,18 @@ To make real sound, start from demo/synth.stet, a synthesizer with echoes and fi
 ## The calls
 | Call | What it does |
 |-|-|
-| `patch.add(sound, name:, inside:)` | Declares a unit and returns its id. Without a name, it's known by its position among its unnamed siblings. Fails if a sibling has that name, or the parent isn't in the patch. |
+| `patch.add(sound, name:, inside:)` | Declares a unit and returns its id. Without a name, it's known by its position among its unnamed siblings. Fails if a sibling has that name, or no unit of this patch has the parent's id. |
 | `units.apply(patch, start)` | Replaces the running patch, and calls `start` for each newcomer's state. Fails with `NoRoom`, and changes nothing, if the new and the fading units don't all fit. |
 | `units.each(play)` | Visits every playing or fading unit, children first, with its voice, sound and state. |
 | `units.advance(frames)` | Ends a block, and removes the units whose fades are over. |
 | `units.get(id)`, `units.voice(id)` | Find one unit's state, which you can change in place, or its voice. |
 | `units.reclaim()` | Hands back a removed unit's sound and state, if you want to reuse their memory or free it elsewhere. |
 
-**Playing a block.** Keep `capacity + 1` buffers, and clear the first `units.bus_count()`. Each unit reads the buffer `voice.input`, multiplies what it makes by `voice.gain(frame)`, and adds that to the buffer `voice.output`. The mix is then in the buffer `master_bus`. Fading units stay wired in this way, and an effect that changes kind crossfades with its replacement.
+**Playing a block.** Keep `capacity + 1` buffers, and clear the first `units.bus_count()`. Each unit reads the buffer `voice.input`, multiplies what it makes by `voice.gain(frame)`, and adds that to the buffer `voice.output`. The mix is then in the buffer `master_bus`. Fading units stay wired in this way, and an effect that changes kind crossfades with its replacement. Their gains add up to 1 only if `fade_in` equals `fade_out`. With a shorter `fade_in`, as above, what passes through both is briefly up to twice as loud.
 
-**Threads.** Declaring a patch allocates, and can be done anywhere. A table has one owner, who applies edits between blocks. If your sounds or states own memory, `apply` allocates and frees as it copies sounds, calls `start` and drops unreclaimed states. To avoid that, keep sounds plain, and have `start` draw from a pool that `reclaim` refills.
+**Changing a sound.** A unit that's kept gets its new sound at once, with no fade, so it's up to you to smooth the change. The demo's synthesizer doesn't, and clicks if you change a riff in the middle of a note.
+
+**Threads.** Declaring a patch allocates, and can be done anywhere. A table has one owner, who applies edits between blocks. If your sounds or states own memory, `apply` allocates and frees as it copies sounds, calls `start` and drops unreclaimed states. To avoid that, keep sounds plain, and have `start` draw from a pool. Before each `apply`, refill it by calling `reclaim` until that returns none.
 
 **Hashes.** A path is known only by a 128-bit hash, and we assume that no two collide. If two in one patch ever did, `add` would panic. Kinds are compared exactly.
 
@@ -71,8 +73,9 @@ A lookup usually reads one slot, and at worst makes one binary search. Cleanup i
 The claims are on `Patch.add` and the table's calls, and proved.stet has the laws that span several calls.
 
 **State**
-- An edit leaves exactly as it was the state of every unit that's playing or fading, wherever the new patch has that path and kind, or if it leaves it out. So do `advance` and `reclaim`, for each unit that remains. Each of the patch's units gets its new sound, and each newcomer gets the state that `start` makes from its own sound.
+- An edit leaves exactly as it was the state of every unit that's playing or fading, wherever the new patch has that path and kind, or if it leaves it out. So do `advance` and `reclaim`, for each unit that remains. Each of the patch's units gets its new sound, a deleted unit keeps its last one, and each newcomer gets the state that `start` makes from its own sound.
 - A named unit's path depends only on its name and its parent's path, so reordering its siblings restarts neither it nor what's inside it. An unnamed unit's depends only on its parent's path and the number of unnamed siblings before it.
+- `add` fails if the parent's id isn't in the patch or a sibling has the name, and never otherwise. The patch is then as it was.
 - An id has exactly its sound's kind, and no unit ever has a sound of another kind, or is found with a state that was started for one.
 - `get` finds each unit that's playing or fading and no other, returns that unit's state, and never panics. `each` visits each of those units once, with its own sound and state, and keeps what you leave in that state.
 
@@ -86,11 +89,12 @@ The claims are on `Patch.add` and the table's calls, and proved.stet has the law
 
 **Where the proofs stop**
 - They're checked for the sound types, state types and closures in this project, which include states that own memory. To have one checked for yours, put a claim on your own function that makes the call.
+- The claim on a newcomer's state covers a `start` that depends only on the sound. One that draws from a pool is only tested.
 - They say nothing of a call that panics. That calls other than `get` don't panic is only tested.
 - They know a unit by its path's hash. That different paths have different hashes is assumed, and tested on a few thousand.
 - The limits on reads count the calls of `Roster.id_in` and `Fade.has_died_away`, and not other work. test/steady.stet times the whole calls, in tables of 16 and 262,144 units.
 - The claims on `each` end at `play_unit`, a one-line helper. That it calls your closure is only tested.
 
-**Only tested,** mostly against a plain version with no hashing (tests/model.tests): the gains, at every frame and for many lengths of fade; the buses, and that children play before their parents; the numbers in a `NoRoom`, and that a refused edit doesn't call `start`; and which states `reclaim` hands back. The demo's tests listen for clicks, and test/large.stet fills a table of 400,000 slots.
+**Only tested,** mostly against a plain version with no hashing (tests/model.tests): the gains, at every frame and for many lengths of fade; the buses, and that children play before their parents; the numbers in a `NoRoom`; that `start` is called once for each newcomer and at no other time; and which states `reclaim` hands back. The demo's tests listen for clicks, and test/large.stet fills a table of 400,000 slots.
 
 **Checked at run time:** indexes, the ranges of capacities and lengths, that `fade_out` is at least 1, that no two paths in one patch have the same hash, and overflow of the frame count, which takes six million years at 48 kHz.

@@ -237,7 +237,8 @@ pub fn Table.advance(edit self, frames: Frames) {
 }
 
 // Hands back the sound and state of one removed unit, so that their memory can be reused, or freed
-// away from the audio thread. This is optional: what's left is dropped when `apply` needs its slot.
+// away from the audio thread. This is optional, but `apply` gives these units' slots to newcomers
+// before any empty ones, and drops what's still in them.
 pub fn Table.reclaim(edit self) -> Occupant<S, State>? {
   claim never allocates
   claim never frees
