@@ -1,0 +1,106 @@
+// What a performer hears when the unit named "space" is swapped for one of another kind.
+
+import legato { Frames, Patch, Sound, Table, UnitId, root }
+
+type Kind = filter | echo | reverb | drone
+
+Kind is Sound {
+  fn kind(self) -> Int { Int(self) }
+}
+
+// Here a unit's state is a number that's 0 at its start.
+type Units = Table<Kind, Int>
+
+fn space(kind: Kind) -> UnitId { UnitId { path: root.named("space"), kind: Int(kind) } }
+
+fn put(edit units: Units, kind: Kind) {
+  var patch = Patch<Kind>.new()
+  _ = patch.add(kind, name: "space")
+  units.apply(patch, _ => 0)
+}
+
+fn delete(edit units: Units) { units.apply(Patch.new(), _ => 0) }
+
+fn full_filter(fade_in: Frames = 480, fade_out: Frames = 4800) -> Units {
+  var units = Units.new(capacity: 8, fade_in, fade_out)
+  put(edit units, :filter)
+  units.advance(fade_in)
+  units
+}
+
+fn is_at(units: Units, id: UnitId, gain: F32) -> Bool {
+  units.voice(id) is some(voice) and (voice.gain(0) - gain).abs() < 1e-6
+}
+
+test "a replacement rises over fade_out, and a newcomer inside it over fade_in" {
+  (fade_in, drone_at_480) = each((480, 1.0), (0, 1.0), (9600, 0.05))
+  var units = full_filter(fade_in), patch = Patch<Kind>.new()
+  drone = patch.add(:drone, inside: patch.add(:echo, name: "space"))
+  units.apply(patch, _ => 0)
+  expect is_at(units, space(:filter), 1.0) and is_at(units, space(:echo), 0.0)
+
+  units.advance(480)
+  expect is_at(units, space(:filter), 0.9) and is_at(units, space(:echo), 0.1)
+  expect is_at(units, drone, F32(drone_at_480))
+
+  units.advance(720)
+  if each(false, true) { units.apply(patch, _ => 0) }
+  units.advance(1200)
+  expect is_at(units, space(:filter), 0.5) and is_at(units, space(:echo), 0.5)
+
+  units.advance(2400)
+  expect units.get(space(:filter)) is none and is_at(units, space(:echo), 1.0)
+}
+
+test "a swap that's undone turns both fades around, and the old unit keeps its state" {
+  var units = full_filter()
+  units.each((_, _, edit state) => state = 7)
+  put(edit units, :echo)
+  units.advance(1200)
+  put(edit units, :filter)
+  expect units.get(space(:filter)) == 7
+  expect is_at(units, space(:filter), 0.75) and is_at(units, space(:echo), 0.25)
+
+  units.advance(2400)
+  expect is_at(units, space(:filter), 0.875) and is_at(units, space(:echo), 0.125)
+
+  units.advance(2400)
+  expect is_at(units, space(:filter), 1.0) and units.get(space(:echo)) is none
+}
+
+test "a second swap leaves the first one's fade out alone" {
+  var units = full_filter()
+  put(edit units, :echo)
+  units.advance(480)
+  put(edit units, :reverb)
+  units.advance(480)
+  expect is_at(units, space(:filter), 0.8) and is_at(units, space(:echo), 0.09)
+  expect is_at(units, space(:reverb), 0.1)
+}
+
+test "a newcomer rises over fade_out where another kind is still fading" {
+  var units = full_filter()
+  delete(edit units)
+  units.advance(2400)
+  put(edit units, :echo)
+  units.advance(2400)
+  expect units.get(space(:filter)) is none and is_at(units, space(:echo), 0.5)
+}
+
+test "a newcomer rises over fade_in once the other kind's fade has ended" {
+  var units = full_filter()
+  delete(edit units)
+  units.advance(4800)
+  put(edit units, :echo)
+  units.advance(480)
+  expect is_at(units, space(:echo), 1.0)
+}
+
+test "a unit that returns to an empty path rises over fade_in" {
+  var units = full_filter()
+  delete(edit units)
+  units.advance(2400)
+  put(edit units, :filter)
+  units.advance(240)
+  expect is_at(units, space(:filter), 0.75)
+}
