@@ -164,3 +164,38 @@ pub fn delete(edit units: Tapes, id: UnitId, patch: Patch<Tone>, later: [Step]) 
 spec fn frames_in(steps: [Step]) -> Int {
   steps.sum(step => if step is :advance(frames) { frames } else { 0 })
 }
+
+pub fn perform_swaps(
+  capacity: Capacity,
+  fade_in: Frames,
+  fade_out: Frames,
+  steps: [Step],
+) -> Tapes {
+  // Whatever a performer does, no unit finishes rising until the others at its path have gone.
+  require fade_out > 0
+  claim takes_turns(result)
+
+  var units = Tapes.new(capacity, fade_in, fade_out)
+  for step in steps {
+    invariant takes_turns(units)
+
+    match step {
+      :evaluate(patch) => units.apply(patch, _ => []) catch NoRoom(_) {}
+      :play(_) => units.each((_, tone, edit tape) => tape.push(tone.hz))
+      :advance(frames) => units.advance(frames)
+      :reclaim => _ = units.reclaim()
+    }
+  }
+
+  units
+}
+
+spec fn takes_turns(units: Tapes) -> Bool {
+  every id: UnitId {
+    every other: UnitId {
+      if units.rise_left(id) is some(rise) and units.has(other) and other.path == id.path {
+        other == id or (units.frames_left(other) is some(left) and left <= rise)
+      }
+    }
+  }
+}

@@ -22,7 +22,7 @@ internal type Roster {
   internal readonly now: Int = 0,
   next_ranking: List<Slot>,
   index: SlotIndex,
-  fade_in: Frames,
+  internal readonly fade_in: Frames,
   internal readonly fade_out: Frames,
 
   // What the index was last built from: the id in each slot, and how many slots were in use.
@@ -44,7 +44,7 @@ NoRoom is Shown {
 internal fn Roster.new(capacity: Capacity, fade_in: Frames, fade_out: Frames) -> Roster {
   require fade_out > 0
   claim result.is_valid() and result.size == 0
-  claim result.units.size == capacity and result.fade_out == fade_out
+  claim result.units.size == capacity and result.fade_in == fade_in and result.fade_out == fade_out
 
   nobody = Node { id: UnitId { path: root, kind: 0 }, parent: root, depth: 0 }
   vacant = Unit { node: nobody, fate: :vanished, fade: fades.fade_out(0.0, -fade_out, fade_out) }
@@ -125,6 +125,14 @@ internal fn Roster.admit(edit self, nodes: [Node]) fails NoRoom {
       @slot_of(node.id) == @ranking[at]
         and @frames_left(node.id) is none
         and (@units[@ranking[at]].fate is :started) == (before.slot_of(node.id) is none)
+    }
+  }
+
+  // A playing unit goes on with its rise, and any other of the patch's begins a whole one.
+  claim if succeeds {
+    every node in nodes {
+      whole = if before.has_other_kind(node.id) { @fade_out } else { @fade_in }
+      @rise_left(node.id) == (before.rise_left(node.id) else whole)
     }
   }
 

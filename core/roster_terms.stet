@@ -15,6 +15,18 @@ internal spec fn Roster.frames_left(self, id: UnitId) -> Int? {
   if fade.is_out { fade.ends - @now } else { none }
 }
 
+// How much longer a unit's gain will rise, or none if it isn't playing.
+internal spec fn Roster.rise_left(self, id: UnitId) -> Int? {
+  fade = (try @units.get(try @slot_of(id))).fade
+  if fade.is_out { none } else { max(fade.ends - @now, 0) }
+}
+
+internal spec fn Roster.has_other_kind(self, id: UnitId) -> Bool {
+  any slot in @in_use() {
+    @indexed_ids.get(slot) is some(other) and other.path == id.path and other.kind != id.kind
+  }
+}
+
 // What `find` should answer, without an index.
 internal spec fn Roster.slot_of(self, id: UnitId) -> Slot? {
   slot_among(@in_use(), @indexed_ids, id)

@@ -24,7 +24,9 @@ pub type Table<S: Sound, State: Owned> {
   claim @roster.size <= @occupied <= @occupants.size and @occupants.size == @roster.units.size
 
   claim every pub method except [get] {
-    @capacity() == (old self).capacity() and @fade_length() == (old self).fade_length()
+    @capacity() == (old self).capacity()
+      and @fade_length() == (old self).fade_length()
+      and @fade_in_length() == (old self).fade_in_length()
   }
 
   // Each unit that's playing or fading has a state, and a sound of its own kind.
@@ -37,6 +39,7 @@ pub type Table<S: Sound, State: Owned> {
 pub fn Table.new(capacity: Capacity, fade_in: Frames, fade_out: Frames) -> Table<S, State> {
   require fade_out > 0
   claim result.capacity() == capacity and result.fade_length() == fade_out
+  claim result.fade_in_length() == fade_in
   claim result.size() == 0 and every id: UnitId { not result.has(id) }
 
   Table {
@@ -94,6 +97,16 @@ pub fn Table.apply(edit self, patch: Patch<S>, start: fn(S) -> State) fails NoRo
           } else {
             some(before.frames_left(id) else @fade_length())
           }
+    }
+  }
+
+  // A playing unit goes on with its rise. One that starts or returns begins a whole one, which
+  // lasts as long as a fade out if another kind is at its path.
+  claim if succeeds {
+    every node in patch.nodes {
+      is_swap = before.has_other_kind(node.id)
+      whole = if is_swap { @fade_length() } else { @fade_in_length() }
+      @rise_left(node.id) == (before.rise_left(node.id) else whole)
     }
   }
 
@@ -230,6 +243,13 @@ pub fn Table.advance(edit self, frames: Frames) {
     }
   }
 
+  // A playing unit's rise moves on by the same time.
+  claim every id: UnitId {
+    if (old self).rise_left(id) is some(rest) {
+      @rise_left(id) is some(later) and later == max(rest - frames, 0)
+    }
+  }
+
   // Each unit that goes gives its slot back.
   claim @size() == (old self).ids().count(id => @has(id))
 
@@ -278,4 +298,11 @@ pub spec fn Table.sound_of(self, id: UnitId) -> S? { @occupant_of(id)?.sound }
 // How much longer a unit will last, or none if it isn't fading out.
 pub spec fn Table.frames_left(self, id: UnitId) -> Int? { @roster.frames_left(id) }
 
+// How much longer a unit's gain will rise, or none if the running patch doesn't have it.
+pub spec fn Table.rise_left(self, id: UnitId) -> Int? { @roster.rise_left(id) }
+
+// Whether a unit of another kind is playing or fading at this one's path.
+pub spec fn Table.has_other_kind(self, id: UnitId) -> Bool { @roster.has_other_kind(id) }
+
 pub spec fn Table.fade_length(self) -> Int { @roster.fade_out }
+pub spec fn Table.fade_in_length(self) -> Int { @roster.fade_in }

@@ -40,21 +40,26 @@ data PlainUnit {
 fn is_same(a: Declared, b: Declared) -> Bool { a.path == b.path and a.toy.kind == b.toy.kind }
 
 fn plain_edit(units: [PlainUnit], patch: [Declared], step: Int, fades: Fades) -> List<PlainUnit> {
-  var next = patch.map(
-    declared => match units.first_where(unit => is_same(unit.declared, declared)) {
+  var next = patch.map(declared => {
+    is_swap = units.any(unit => {
+      unit.declared.path == declared.path and unit.declared.toy.kind != declared.toy.kind
+    })
+
+    rise = Int(if is_swap { fades.fade_out } else { fades.fade_in })
+    match units.first_where(unit => is_same(unit.declared, declared)) {
       none => {
         state = State { kind: declared.toy.kind, born: step }
-        PlainUnit { declared, state, frames_left: fades.fade_in }
+        PlainUnit { declared, state, frames_left: rise }
       }
       some(unit) if unit.is_leaving => {
-        PlainUnit { ..unit, declared, is_leaving: false, frames_left: fades.fade_in }
+        PlainUnit { ..unit, declared, is_leaving: false, frames_left: rise }
       }
       some(unit) => PlainUnit { ..unit, declared }
     }
-  )
+  })
 
-  if fades.fade_in == 0 {
-    for edit unit in next { unit.gain = 1.0 }
+  for edit unit in next {
+    if unit.frames_left == 0 { unit.gain = 1.0 }
   }
 
   for unit in units {

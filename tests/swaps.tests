@@ -1,6 +1,7 @@
 // What a performer hears when the unit named "space" is swapped for one of another kind.
 
 import legato { Frames, Patch, Sound, Table, UnitId, root }
+import random
 
 type Kind = filter | echo | reverb | drone
 
@@ -103,4 +104,61 @@ test "a unit that returns to an empty path rises over fade_in" {
   put(edit units, :filter)
   units.advance(240)
   expect is_at(units, space(:filter), 0.75)
+}
+
+// The gains of all the units at the path, added up, at this frame of the coming block.
+fn total_gain(units: Units, frame: Frames) -> F64 {
+  Kind.all.sum(kind => F64(units.voice(space(kind))?.gain(frame) else 0.0))
+}
+
+// An edit leaves this kind at the path, or nothing, and then this many frames pass.
+data Edit { kind: Kind?, wait: Frames }
+
+fn expect_no_swell(fade_in: Frames, fade_out: Frames, edits: [Edit]) {
+  var units = full_filter(fade_in, fade_out)
+  for Edit { kind, wait } in edits {
+    if kind is some(next) { put(edit units, next) } else { delete(edit units) }
+
+    // The total bends only where a fade ends, but sixteenths look between those frames too.
+    for part in 0..=16 {
+      for span in [wait, fade_in, fade_out] { expect total_gain(units, span * part / 16) < 1.00001 }
+    }
+
+    units.advance(wait)
+  }
+}
+
+test "the gains at a path never add up to more than 1" (
+  fade_in: Frames,
+  fade_out: Frames,
+  edits: List<Edit>,
+) {
+  expect_no_swell(fade_in, max(fade_out, 1), edits)
+}
+
+// Generated waits seldom fall inside a fade many times in a row.
+test "nor do they through a long run of quick swaps, deletions and undos" {
+  (fade_in, fade_out) = each((480, 4800), (4800, 480), (0, 4800), (0, 1), (7, 0xffff_ffff))
+  var rng = random.new(1)
+  waits = each(2, fade_out / 8 + 1, fade_out + 1)
+  edits =
+    List.filled_by(500, _ => Edit { kind: Kind.all.get(rng.below(5)), wait: rng.below(waits) })
+  expect_no_swell(fade_in, fade_out, edits)
+}
+
+test "a swap from full gain stays level, however often it's undone and redone" (
+  fade_in: Frames,
+  fade_out: Frames,
+  waits: List<Frames>,
+) {
+  length = max(fade_out, 1)
+  var units = full_filter(fade_in, length)
+  for number, wait in waits {
+    put(edit units, if number % 2 == 0 { :echo } else { :filter })
+    for part in 0..=16 {
+      expect (total_gain(units, length * part / 16) - 1.0).abs() < 0.00001
+    }
+
+    units.advance(wait % (length + 1))
+  }
 }
