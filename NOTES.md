@@ -1,7 +1,7 @@
 # Notes
 
 ## Open questions about the spec
-- **Should an effect that changes kind keep a steady level?** We say no: its replacement fades in like any newcomer. With fades of 480 in and 4,800 out, their gains add up to 1.9 at the peak, and with a `fade_in` of 0 they jump to 2. The other way is for a replacement to rise over `fade_out`, which would also slow a swapped oscillator's attack.
+None.
 
 ## Rules that must always hold
 1. A sound that I leave at the same path, and of the same kind, carries on exactly where it was.
@@ -10,6 +10,8 @@
 4. An edit that doesn't fit changes nothing, and one that fits is never refused.
 5. A sound that I delete plays its whole fade, and then gives its slot back.
 6. The table never makes the audio drop out: lookups and cleanup take bounded work, and never allocate.
+7. However I swap, delete and undo, the gains of the units at one path never add up to more than 1, apart from rounding.
+8. When I swap a unit that's at full gain for another kind, the two gains add up to 1 throughout, also if I undo the swap halfway.
 
 ## Other rules
 - Siblings can't share a name even if their kinds differ, since their children's paths would be the same. Names are compared byte for byte, and may be empty or of any length.
@@ -18,7 +20,9 @@
 - No fade is cut short to make room. An edit fits only if there's a slot for each of its units and for each unit that would be fading after it.
 - `fade_out` is at least 1, or `Table.new` panics.
 - Fades are linear. A fade out always takes the whole of `fade_out`, even for a unit that hadn't finished fading in, and later edits don't restart it.
-- A unit that returns during its fade keeps its state. It rises from the gain that it had reached, over `fade_in`. If that's 0, it jumps to full gain.
+- A unit that returns during its fade keeps its state, and rises from the gain that it had reached.
+- A unit that starts or returns rises over `fade_out` if a unit of another kind is playing or fading at that very path, whatever `fade_in` is, and for oscillators as well as effects. Any other rises over `fade_in`, and if that's 0, it jumps to full gain.
+- Later edits that keep a rising unit don't restart its rise or change its pace.
 - Each unit has its own gain, so when a whole branch comes or goes, the gains along it multiply. An echo's tail lasts no longer than its fade.
 - A unit that's moved to another parent has a new path, and so starts afresh.
 - A refusal says how many slots were needed, and whether waiting for the current fades would be enough.

@@ -54,7 +54,9 @@ To make real sound, start from demo/synth.stet, a synthesizer with echoes and fi
 | `units.get(id)`, `units.voice(id)` | Find one unit's state, which you can change in place, or its voice. |
 | `units.reclaim()` | Hands back a removed unit's sound and state, if you want to reuse their memory or free it elsewhere. |
 
-**Playing a block.** Keep `capacity + 1` buffers, and clear the first `units.bus_count()`. Each unit reads the buffer `voice.input`, multiplies what it makes by `voice.gain(frame)`, and adds that to the buffer `voice.output`. The mix is then in the buffer `master_bus`. Fading units stay wired in this way, and an effect that changes kind crossfades with its replacement. Their gains add up to 1 only if `fade_in` equals `fade_out`. With a shorter `fade_in`, as above, what passes through both is briefly up to twice as loud.
+**Playing a block.** Keep `capacity + 1` buffers, and clear the first `units.bus_count()`. Each unit reads the buffer `voice.input`, multiplies what it makes by `voice.gain(frame)`, and adds that to the buffer `voice.output`. The mix is then in the buffer `master_bus`. Fading units stay wired in this way.
+
+**Swapping a unit.** A unit that changes kind crossfades with its replacement, which rises over `fade_out` and not `fade_in`. From full gain, their gains add up to 1 throughout, even if you undo the swap. A run of quick swaps may dip below 1, but never swells above it.
 
 **Changing a sound.** A unit that's kept gets its new sound at once, with no fade, so it's up to you to smooth the change. The demo's synthesizer doesn't, and clicks if you change a riff in the middle of a note.
 
@@ -82,6 +84,7 @@ The claims are on `Patch.add` and the table's calls, and proved.stet has the law
 **Room and fades**
 - An edit is refused if its units and those that would be fading outnumber the slots, and never otherwise. A refused edit leaves the table exactly as it was.
 - A deleted unit stays until `fade_out` frames have passed, whatever other edits come, unless it's declared again. The `advance` that ends its fade removes it and frees its slot. No other unit is ever removed.
+- A unit that starts or returns is given `fade_out` frames to rise if another kind is playing or fading at its path, and otherwise `fade_in`. No edit that keeps it moves the end of its rise, which never comes before the other units at its path have gone. The gains along the way are only tested.
 
 **Work**
 - However large the table is, the search in `get` or `voice` reads at most 33 ids and one fade, and the one in `advance` reads at most 32 fades.
@@ -95,6 +98,6 @@ The claims are on `Patch.add` and the table's calls, and proved.stet has the law
 - The limits on reads count the calls of `Roster.id_in` and `Fade.has_died_away`, and not other work. test/steady.stet times the whole calls, in tables of 16 and 262,144 units.
 - The claims on `each` end at `play_unit`, a one-line helper. That it calls your closure is only tested.
 
-**Only tested,** mostly against a plain version with no hashing (tests/model.tests): the gains, at every frame and for many lengths of fade; the buses, and that children play before their parents; the numbers in a `NoRoom`; that `start` is called once for each newcomer and at no other time; and which states `reclaim` hands back. The demo's tests listen for clicks, and test/large.stet fills a table of 400,000 slots.
+**Only tested,** mostly against a plain version with no hashing (tests/model.tests): the gains, at every frame and for many lengths of fade; that those at one path add up to no more than 1, and to 1 through a swap from full gain (tests/swaps.tests); the buses, and that children play before their parents; the numbers in a `NoRoom`; that `start` is called once for each newcomer and at no other time; and which states `reclaim` hands back. The demo's tests listen for clicks, and test/large.stet fills a table of 400,000 slots.
 
 **Checked at run time:** indexes, the ranges of capacities and lengths, that `fade_out` is at least 1, that no two paths in one patch have the same hash, and overflow of the frame count, which takes six million years at 48 kHz.

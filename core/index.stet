@@ -47,6 +47,14 @@ internal fn SlotIndex.find(self, id: UnitId, id_in: fn(Slot) -> UnitId) -> Slot?
   if id_in(nearest) == id { nearest } else { none }
 }
 
+// Every indexed slot with this path, among the few others that share its bucket.
+internal fn SlotIndex.near(self, path: UnitPath) -> [Slot] {
+  claim result == @run(bucket_of(path, @bucket_count))
+
+  bucket = bucket_of(path, @bucket_count)
+  @entries[@starts[bucket]..@starts[bucket + 1]]
+}
+
 // Where the first unit with this path is among the entries, if any has it.
 internal fn SlotIndex.first_position(self, path: UnitPath, id_in: fn(Slot) -> UnitId) -> u32 {
   bucket = bucket_of(path, @bucket_count)

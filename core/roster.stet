@@ -21,6 +21,9 @@ internal type Roster {
   internal readonly size: Size = 0,
   internal readonly now: Int = 0,
   next_ranking: List<Slot>,
+
+  // During an edit, how long the patch's units take to rise, for those that start or return.
+  rises: List<Frames>,
   index: SlotIndex,
   internal readonly fade_in: Frames,
   internal readonly fade_out: Frames,
@@ -52,6 +55,7 @@ internal fn Roster.new(capacity: Capacity, fade_in: Frames, fade_out: Frames) ->
     units: List.filled(capacity, vacant),
     ranking: List.filled_by(capacity, slot => Slot(slot)),
     next_ranking: List.filled(capacity, Slot(0)),
+    rises: List.filled(capacity, fade_in),
     index: SlotIndex.new(capacity),
     fade_in,
     fade_out,
@@ -158,6 +162,7 @@ internal fn Roster.admit(edit self, nodes: [Node]) fails NoRoom {
   // The index reads the ids in the slots, so no slot may change hands until every lookup is done.
   @mark_vanished()
   new_size = @choose_slots(nodes)
+  @choose_rises(nodes)
   spec chosen = self
   @seat_all(nodes)
   spec seated = self
@@ -180,7 +185,8 @@ internal fn Roster.admit(edit self, nodes: [Node]) fails NoRoom {
     }
 
     prove every at, slot in staying {
-      not leaving.has(slot) and is_seated(chosen.units[slot], @units[slot], nodes[at])
+      not leaving.has(slot)
+        and is_seated(chosen.units[slot], @units[slot], nodes[at], @now + @rises[at])
     }
 
     // No unit is lost.
@@ -240,14 +246,25 @@ fn Roster.seat_all(edit self, nodes: [Node]) {
 
   proved require nodes.size <= @next_ranking.size and slots.all_distinct(slot => slot)
   proved require @units.size < 1 << 32 and every slot in slots { slot < @units.size }
+  proved require nodes.size <= @rises.size
   claim @units.size == old @units.size
   claim every slot in 0..@units.size {
     slots.has(Slot.wrap(slot)) or identical(@units[slot], (old @units)[slot])
   }
 
-  claim every at, slot in slots { is_seated((old @units)[slot], @units[slot], nodes[at]) }
+  claim every at, slot in slots {
+    is_seated((old @units)[slot], @units[slot], nodes[at], @now + @rises[at])
+  }
 
-  for at, node in nodes { @seat(node, @next_ranking[at]) }
+  for at, node in nodes {
+    invariant every i in 0..at {
+      is_seated((old @units)[slots[i]], @units[slots[i]], nodes[i], @now + @rises[i])
+    }
+
+    invariant every i in at..nodes.size { identical(@units[slots[i]], (old @units)[slots[i]]) }
+
+    @seat(node, @next_ranking[at], @rises[at])
+  }
 }
 
 // Every unit here keeps its slot through an edit, if only to fade, so newcomers need vacant ones.
@@ -295,13 +312,43 @@ fn Roster.choose_slots(edit self, nodes: [Node]) -> Size {
   in_use
 }
 
-fn Roster.seat(edit self, node: Node, slot: Slot) {
+// A playing unit keeps the rise that it has, so only the others' paths are looked up.
+fn Roster.choose_rises(edit self, nodes: [Node]) {
+  proved require @is_searchable() and nodes.size <= @next_ranking.size
+  proved require every slot in @next_ranking[..nodes.size] { slot < @units.size }
+  claim @rises.size == old @rises.size
+  claim every at, node in nodes {
+    if @units[@next_ranking[at]].fade.is_out {
+      @rises[at] == if @has_other_kind(node.id) { @fade_out } else { @fade_in }
+    }
+  }
+
+  for at, node in nodes {
+    if @units[@next_ranking[at]].fade.is_out { @rises[at] = @rise_length(node.id) }
+  }
+}
+
+// The other kinds at a path fall silent within `fade_out`. A unit that takes as long to rise gains
+// no faster than they lose, so the total there never passes 1.
+fn Roster.rise_length(self, id: UnitId) -> Frames {
+  proved require @is_searchable()
+  claim result == if @has_other_kind(id) { @fade_out } else { @fade_in }
+
+  is_swap = @index.near(id.path).any(slot => {
+    other = @id_in(slot)
+    other.path == id.path and other.kind != id.kind and not @is_vacant(slot)
+  })
+
+  if is_swap { @fade_out } else { @fade_in }
+}
+
+fn Roster.seat(edit self, node: Node, slot: Slot, rise: Frames) {
   edit unit = @units[slot]
   if unit.fate is :started {
     unit.node = node
-    unit.fade = fades.fade_in(0.0, @now, @fade_in)
+    unit.fade = fades.fade_in(0.0, @now, rise)
   } else if unit.fade.is_out {
-    unit.fade = fades.fade_in(unit.fade.gain(@now), @now, @fade_in)
+    unit.fade = fades.fade_in(unit.fade.gain(@now), @now, rise)
   }
 }
 

@@ -59,7 +59,7 @@ spec fn Roster.is_searchable(self) -> Bool {
 }
 
 spec fn Roster.has_each_slot_once(self) -> Bool {
-  @ranking.size == @next_ranking.size == @units.size
+  @ranking.size == @next_ranking.size == @rises.size == @units.size
     and @units.size < 1 << 32
     and @ranking.all_distinct(slot => slot)
     and every slot in @ranking { slot < @units.size }
@@ -101,9 +101,12 @@ internal spec fn is_fading_from(before: Unit, after: Unit, ends: Int) -> Bool {
     and after.fade.ends == if before.fade.is_out { before.fade.ends } else { ends }
 }
 
-spec fn is_seated(before: Unit, after: Unit, node: Node) -> Bool {
+// The node's unit, with the rise that it had, or else with one that lasts until `ends`.
+spec fn is_seated(before: Unit, after: Unit, node: Node, ends: Int) -> Bool {
+  is_playing = before.fate is not :started and not before.fade.is_out
   after.fate == before.fate
     and not after.fade.is_out
+    and after.fade.ends == (if is_playing { before.fade.ends } else { ends })
     and after.node.id == if before.fate is :started { node.id } else { before.node.id }
 }
 
