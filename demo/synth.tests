@@ -58,3 +58,65 @@ test "a filter and the shortest echoes can replace one another" {
   synth.evaluate(drones([33, 40], effect: :echo(Echo { delay_frames: each(1, 2), feedback: 0.5 })))
   expect synth.units.size() == 4 and synth.listen(100).any(sample => sample > 0.1)
 }
+
+fn only(unit: Unit) -> Patch<Unit> {
+  var patch = Patch<Unit>.new()
+  _ = patch.add(unit)
+  patch
+}
+
+fn playing(patch: Patch<Unit>) -> Synth {
+  var synth = Synth.new(8)
+  synth.evaluate(patch)
+  synth
+}
+
+fn riff(pitches: [Int], note_frames: Int) -> Unit { :pluck(Pluck { pitches, note_frames }) }
+fn filter(cutoff_hz: F64) -> Unit { :lowpass(Lowpass { cutoff_hz }) }
+fn echo(delay_frames: Int, feedback: F32) -> Unit { :echo(Echo { delay_frames, feedback }) }
+
+fn largest_step(samples: [F32]) -> F32 {
+  var largest: F32 = 0.0
+  for at in 1..samples.size {
+    largest = max(largest, (samples[at] - samples[at - 1]).abs())
+  }
+
+  largest
+}
+
+// One note at full gain, from a riff that's never edited.
+fn note(pitch: Int, frames: Int) -> List<F32> {
+  from = frames * 12_000.ceil_div(frames)
+  var synth = playing(only(riff([pitch], frames)))
+  copy synth.listen((from + frames).ceil_div(block_size))[from..from + frames]
+}
+
+test "a sounding note finishes as it began, and the next ones follow the new riff" {
+  var edited = playing(only(riff([45], 6000))), untouched = playing(only(riff([45], 6000)))
+  var heard = edited.listen(100)
+  edited.evaluate(only(riff([48, 50, 52, 55], 12_000)))
+  heard.append(edited.listen(230))
+  expect heard[..18_000] == untouched.listen(141)[..18_000]
+  expect heard[18_000..30_000] == note(55, 12_000)
+  expect heard[30_000..42_000] == note(48, 12_000)
+}
+
+fn expect_smooth_change(from: Unit, to: Unit, after_blocks: Int) {
+  var synth = playing(drones([45], effect: from))
+  var heard = synth.listen(after_blocks)
+  synth.evaluate(drones([45], effect: to))
+  heard.append(synth.listen(200))
+  expect largest_step(heard) <= 0.016
+}
+
+test "changing an echo's feedback makes no click" {
+  expect_smooth_change(echo(300, 0.2), echo(300, 0.8), after_blocks: 105)
+}
+
+test "changing a filter's cutoff makes no click" {
+  expect_smooth_change(filter(100.0), filter(8000.0), after_blocks: 123)
+}
+
+test "changing an echo's delay makes no click, even when its first repeat arrives" {
+  expect_smooth_change(echo(300, 0.5), echo(18_000, 0.5), after_blocks: 123)
+}
