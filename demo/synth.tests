@@ -1,5 +1,7 @@
 // These listen to the samples, so they try the package's rules as a performer would hear them.
 
+import random
+
 const short_echo: Unit = :echo(Echo { delay_frames: 300, feedback: 0.5 })
 
 fn drones(pitches: [Int], effect: Unit = short_echo) -> Patch<Unit> {
@@ -119,4 +121,75 @@ test "changing a filter's cutoff makes no click" {
 
 test "changing an echo's delay makes no click, even when its first repeat arrives" {
   expect_smooth_change(echo(300, 0.5), echo(18_000, 0.5), after_blocks: 123)
+}
+
+// These sounds are so low and gentle that only a click can move them by 0.016 in a frame.
+fn random_pitch(edit rng: random.Rng) -> Int { 21 + rng.below(13) }
+
+fn random_source(edit rng: random.Rng) -> Unit {
+  if rng.below(3) == 0 { return :drone(Drone { pitch: random_pitch(edit rng) }) }
+  riff(List.filled_by(1 + rng.below(4), _ => random_pitch(edit rng)), 600 + rng.below(12_000))
+}
+
+fn random_effect(edit rng: random.Rng) -> Unit {
+  if rng.below(3) == 0 {
+    return filter([5.0, 100.0, 8000.0, F64.infinity()][rng.below(4)])
+  }
+
+  echo([1, 300, 5000, 18_000][rng.below(4)], F32(1.2 * rng.float() - 0.6))
+}
+
+test "no run of changes makes a click, however they're timed" {
+  var rng = random.new(each(0..8)), synth = Synth.new(8), heard = List<F32>()
+  for _ in 0..60 {
+    var patch = Patch<Unit>.new()
+    space = patch.add(random_effect(edit rng))
+    _ = patch.add(random_source(edit rng), inside: space)
+    synth.evaluate(patch)
+    heard.append(synth.listen(rng.below([3, 20, 200][rng.below(3)])))
+  }
+
+  expect largest_step(heard) <= 0.016 and heard.any(sample => sample > 0.1)
+}
+
+test "a riff that's changed just as a note is due plays that note the new way" {
+  var synth = playing(only(riff([45], 6400)))
+  _ = synth.listen(100)
+  synth.evaluate(only(riff([48, 50, 52], 3200)))
+  expect synth.listen(50) == note(52, 3200) + note(48, 3200)
+}
+
+// An effect whose setting can be worked out from its samples. Its input is 0, 1, 0, 1 and so on.
+type Probe { state: State, frame: Int = 0, last: F32 = 0.0 }
+
+// Plays for this many frames, and returns the last one's feedback, or its cutoff in kHz.
+fn Probe.setting_after(edit self, effect: Unit, frames: Int) -> F64 {
+  var setting = 0.0
+  for _ in 0..frames {
+    input = F32(@frame % 2)
+    output = next_sample(effect, edit @state, input)
+    setting = if effect is :echo(_) {
+      F64((output - input) / @last)
+    } else {
+      -F64((input - output) / (input - @last)).ln() * F64(sample_rate) / tau / 1000.0
+    }
+
+    @frame += 1
+    @last = output
+  }
+
+  setting
+}
+
+test "a setting starts as declared, and glides from wherever it is within 2,400 frames" {
+  (low, high) = each((echo(1, 0.2), echo(1, 0.8)), (filter(200.0), filter(800.0)))
+  var probe = Probe { state: start(low) }
+  expect (probe.setting_after(low, 3) - 0.2).abs() < 1e-4
+
+  halfway = probe.setting_after(high, 1200)
+  expect 0.4 < halfway < 0.6
+  expect (probe.setting_after(low, 1) - halfway).abs() < 1e-3
+  expect (probe.setting_after(low, 2399) - 0.2).abs() < 1e-4
+  expect (probe.setting_after(high, 2400) - 0.8).abs() < 1e-4
+  expect (probe.setting_after(high, 5000) - 0.8).abs() < 1e-4
 }
