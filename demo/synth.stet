@@ -28,13 +28,17 @@ pub Unit is Sound {
   }
 }
 
-type State = phase(F64) | playhead(Int) | level(F32) | tape(Tape)
+type State = phase(F64) | note(Note) | level(F32) | tape(Tape)
+
+// A note keeps the pitch and length that it began with, whatever becomes of its riff. Notes are
+// numbered from 0, so a new riff starts as if an empty note -1 had just ended.
+data Note { number: Int = -1, pitch: Int = 0, frames: Int = 0, age: Int = 0 }
 data Tape { samples: List<F32>, at: Int = 0 }
 
 fn start(unit: Unit) -> State {
   match unit {
     :drone(_) => :phase(0.0)
-    :pluck(_) => :playhead(0)
+    :pluck(_) => :note(Note {})
     :lowpass(_) => :level(0.0)
     :echo(echo) => :tape(Tape { samples: List.filled(echo.delay_frames, F32(0)) })
   }
@@ -71,7 +75,7 @@ pub fn Synth.next_block(edit self) -> Block {
 fn next_sample(unit: Unit, edit state: State, input: F32) -> F32 {
   match edit state {
     :phase(phase) if unit is :drone(drone) => drone.play(edit phase)
-    :playhead(playhead) if unit is :pluck(pluck) => pluck.play(edit playhead)
+    :note(note) if unit is :pluck(pluck) => pluck.play(edit note)
     :level(level) if unit is :lowpass(lowpass) => lowpass.play(edit level, input)
     :tape(tape) if unit is :echo(echo) => echo.play(edit tape, input)
     else => panic("state never passes between kinds of unit")
@@ -84,12 +88,16 @@ fn Drone.play(self, edit phase: F64) -> F32 {
   F32(0.15 * (phase + 1.2 * phase.sin()).sin())
 }
 
-fn Pluck.play(self, edit playhead: Int) -> F32 {
-  pitch = @pitches[playhead / @note_frames % @pitches.size]
-  age = F64(playhead % @note_frames)
-  playhead += 1
-  loudness = min(age / 200.0, 1.0) * (1.0 - age / F64(@note_frames)).powi(3)
-  phase = age * radians_per_frame(pitch)
+fn Pluck.play(self, edit note: Note) -> F32 {
+  if note.age == note.frames {
+    number = note.number + 1
+    note = Note { number, pitch: @pitches[number % @pitches.size], frames: @note_frames }
+  }
+
+  age = F64(note.age)
+  note.age += 1
+  loudness = min(age / 200.0, 1.0) * (1.0 - age / F64(note.frames)).powi(3)
+  phase = age * radians_per_frame(note.pitch)
   F32(0.25 * loudness * (phase + loudness * phase.sin()).sin())
 }
 

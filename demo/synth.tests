@@ -87,7 +87,7 @@ fn largest_step(samples: [F32]) -> F32 {
 }
 
 // One note at full gain, from a riff that's never edited.
-fn note(pitch: Int, frames: Int) -> List<F32> {
+fn plain_note(pitch: Int, frames: Int) -> List<F32> {
   from = frames * 12_000.ceil_div(frames)
   var synth = playing(only(riff([pitch], frames)))
   copy synth.listen((from + frames).ceil_div(block_size))[from..from + frames]
@@ -99,8 +99,8 @@ test "a sounding note finishes as it began, and the next ones follow the new rif
   edited.evaluate(only(riff([48, 50, 52, 55], 12_000)))
   heard.append(edited.listen(230))
   expect heard[..18_000] == untouched.listen(141)[..18_000]
-  expect heard[18_000..30_000] == note(55, 12_000)
-  expect heard[30_000..42_000] == note(48, 12_000)
+  expect heard[18_000..30_000] == plain_note(55, 12_000)
+  expect heard[30_000..42_000] == plain_note(48, 12_000)
 }
 
 fn expect_smooth_change(from: Unit, to: Unit, after_blocks: Int) {
@@ -156,7 +156,7 @@ test "a riff that's changed just as a note is due plays that note the new way" {
   var synth = playing(only(riff([45], 6400)))
   _ = synth.listen(100)
   synth.evaluate(only(riff([48, 50, 52], 3200)))
-  expect synth.listen(50) == note(52, 3200) + note(48, 3200)
+  expect synth.listen(50) == plain_note(52, 3200) + plain_note(48, 3200)
 }
 
 // An effect whose setting can be worked out from its samples. Its input is 0, 1, 0, 1 and so on.
