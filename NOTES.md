@@ -29,3 +29,4 @@ None.
 - Smoothing a changed sound is the synthesizer's job. The table hands a kept unit its new sound at once.
 - A block need only get cheaper at the next edit. Until then `each` steps over the removed units, and `bus_count` still counts their buses. With clearing those, that's about 5 µs a block after 1,024 units, and 1 ms after 65,536.
 - In the demo's synthesizer, a note that's sounding finishes with the pitch and length that it began with, and the next follows the new riff. The riff keeps its count of notes, so note number n, from 0, has the pitch at n modulo the number of pitches.
+- There a changed feedback or cutoff glides to its new value in 2,400 frames. If it's changed again on the way, it goes on from where it had got to. A newcomer starts at its declared value.

@@ -5,6 +5,7 @@ import math { tau }
 
 pub const sample_rate = 48_000
 pub const block_size = 128
+const glide_frames = 2400
 
 pub type Block = [F32; block_size]
 
@@ -28,19 +29,40 @@ pub Unit is Sound {
   }
 }
 
-type State = phase(F64) | note(Note) | level(F32) | tape(Tape)
+type State = phase(F64) | note(Note) | filter(Filter) | tape(Tape)
 
 // A note keeps the pitch and length that it began with, whatever becomes of its riff. Notes are
 // numbered from 0, so a new riff starts as if an empty note -1 had just ended.
 data Note { number: Int = -1, pitch: Int = 0, frames: Int = 0, age: Int = 0 }
-data Tape { samples: List<F32>, at: Int = 0 }
+data Filter { response: Glide, level: F32 = 0.0 }
+data Tape { samples: List<F32>, feedback: Glide, at: Int = 0 }
+
+// The table hands a kept unit its new sound at once, so a setting that would click if it jumped is
+// kept in the state as one of these. It's `slope` away from its target for each frame that's left.
+data Glide { target: F32, slope: F32 = 0.0, frames_left: Int = 0 }
+
+fn Glide.value(self) -> F32 { @target + @slope * F32(@frames_left) }
+
+// Returns this frame's value. A new target is approached from wherever the glide has got to.
+fn Glide.toward(edit self, target: F32) -> F32 {
+  if target != @target {
+    slope = (@value() - target) / F32(glide_frames)
+    self = Glide { target, slope, frames_left: glide_frames }
+  }
+
+  if @frames_left > 0 { @frames_left -= 1 }
+  @value()
+}
 
 fn start(unit: Unit) -> State {
   match unit {
     :drone(_) => :phase(0.0)
     :pluck(_) => :note(Note {})
-    :lowpass(_) => :level(0.0)
-    :echo(echo) => :tape(Tape { samples: List.filled(echo.delay_frames, F32(0)) })
+    :lowpass(lowpass) => :filter(Filter { response: Glide { target: lowpass.response() } })
+    :echo(echo) => :tape(Tape {
+      samples: List.filled(echo.delay_frames, F32(0)),
+      feedback: Glide { target: echo.feedback },
+    })
   }
 }
 
@@ -76,7 +98,7 @@ fn next_sample(unit: Unit, edit state: State, input: F32) -> F32 {
   match edit state {
     :phase(phase) if unit is :drone(drone) => drone.play(edit phase)
     :note(note) if unit is :pluck(pluck) => pluck.play(edit note)
-    :level(level) if unit is :lowpass(lowpass) => lowpass.play(edit level, input)
+    :filter(filter) if unit is :lowpass(lowpass) => lowpass.play(edit filter, input)
     :tape(tape) if unit is :echo(echo) => echo.play(edit tape, input)
     else => panic("state never passes between kinds of unit")
   }
@@ -101,13 +123,17 @@ fn Pluck.play(self, edit note: Note) -> F32 {
   F32(0.25 * loudness * (phase + loudness * phase.sin()).sin())
 }
 
-fn Lowpass.play(self, edit level: F32, input: F32) -> F32 {
-  level += (input - level) * F32(1.0 - (-tau * @cutoff_hz / F64(sample_rate)).exp())
-  level
+// How much of the way to its input the filter moves in a frame. This glides, and not the cutoff
+// itself, since even the highest cutoff only takes it to 1.
+fn Lowpass.response(self) -> F32 { F32(1.0 - (-tau * @cutoff_hz / F64(sample_rate)).exp()) }
+
+fn Lowpass.play(self, edit filter: Filter, input: F32) -> F32 {
+  filter.level += (input - filter.level) * filter.response.toward(@response())
+  filter.level
 }
 
 fn Echo.play(self, edit tape: Tape, input: F32) -> F32 {
-  output = input + @feedback * tape.samples[tape.at]
+  output = input + tape.feedback.toward(@feedback) * tape.samples[tape.at]
   tape.samples[tape.at] = output
   tape.at = (tape.at + 1) % tape.samples.size
   output
