@@ -12,6 +12,7 @@ None.
 6. The table never makes the audio drop out: lookups and cleanup take bounded work, and never allocate.
 7. However I swap, delete and undo, the gains of the units at one path never add up to more than 1, apart from rounding.
 8. When I swap a unit that's at full gain for another kind, the two gains add up to 1 throughout, also if I undo the swap halfway.
+9. Changing a playing sound in the demo's synthesizer makes no click.
 
 ## Other rules
 - Siblings can't share a name even if their kinds differ, since their children's paths would be the same. Names are compared byte for byte, and may be empty or of any length.
@@ -30,3 +31,4 @@ None.
 - A block need only get cheaper at the next edit. Until then `each` steps over the removed units, and `bus_count` still counts their buses. With clearing those, that's about 5 µs a block after 1,024 units, and 1 ms after 65,536.
 - In the demo's synthesizer, a note that's sounding finishes with the pitch and length that it began with, and the next follows the new riff. The riff keeps its count of notes, so note number n, from 0, has the pitch at n modulo the number of pitches.
 - There a changed feedback or cutoff glides to its new value in 2,400 frames. If it's changed again on the way, it goes on from where it had got to. A newcomer starts at its declared value.
+- There an echo of another delay is another kind, and starts with an empty tape. An echo that starts on something already sounding fades its recording in over 2,400 frames, so that its first repeat doesn't click.

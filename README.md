@@ -58,7 +58,7 @@ To make real sound, start from demo/synth.stet, a synthesizer with echoes and fi
 
 **Swapping a unit.** A unit that changes kind crossfades with its replacement, which rises over `fade_out` and not `fade_in`. From full gain, their gains add up to 1 throughout, even if you undo the swap. A run of quick swaps may dip below 1, but never swells above it.
 
-**Changing a sound.** A unit that's kept gets its new sound at once, with no fade, so it's up to you to smooth the change. The demo's synthesizer doesn't, and clicks if you change a riff in the middle of a note.
+**Changing a sound.** A unit that's kept gets its new sound at once, with no fade, so it's up to you to smooth the change. demo/synth.stet shows how: a `Note` finishes as it began, and a `Glide` takes a feedback or a cutoff to its new value over 2,400 frames.
 
 **Threads.** Declaring a patch allocates, and can be done anywhere. A table has one owner, who applies edits between blocks. If your sounds or states own memory, `apply` allocates and frees as it copies sounds, calls `start` and drops unreclaimed states. To avoid that, keep sounds plain, and have `start` draw from a pool. Before each `apply`, refill it by calling `reclaim` until that returns none.
 
@@ -98,6 +98,6 @@ The claims are on `Patch.add` and the table's calls, and proved.stet has the law
 - The limits on reads count the calls of `Roster.id_in` and `Fade.has_died_away`, and not other work. test/steady.stet times the whole calls, in tables of 16 and 262,144 units.
 - The claims on `each` end at `play_unit`, a one-line helper. That it calls your closure is only tested.
 
-**Only tested,** mostly against a plain version with no hashing (tests/model.tests): the gains, at every frame and for many lengths of fade; that those at one path add up to no more than 1, and to 1 through a swap from full gain (tests/swaps.tests); the buses, and that children play before their parents; the numbers in a `NoRoom`; that `start` is called once for each newcomer and at no other time; and which states `reclaim` hands back. The demo's tests listen for clicks, and test/large.stet fills a table of 400,000 slots.
+**Only tested,** mostly against a plain version with no hashing (tests/model.tests): the gains, at every frame and for many lengths of fade; that those at one path add up to no more than 1, and to 1 through a swap from full gain (tests/swaps.tests); the buses, and that children play before their parents; the numbers in a `NoRoom`; that `start` is called once for each newcomer and at no other time; and which states `reclaim` hands back. The demo's tests listen for clicks as units come, go and change, and test/large.stet fills a table of 400,000 slots.
 
 **Checked at run time:** indexes, the ranges of capacities and lengths, that `fade_out` is at least 1, that no two paths in one patch have the same hash, and overflow of the frame count, which takes six million years at 48 kHz.

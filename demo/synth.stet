@@ -35,7 +35,9 @@ type State = phase(F64) | note(Note) | filter(Filter) | tape(Tape)
 // numbered from 0, so a new riff starts as if an empty note -1 had just ended.
 data Note { number: Int = -1, pitch: Int = 0, frames: Int = 0, age: Int = 0 }
 data Filter { response: Glide, level: F32 = 0.0 }
-data Tape { samples: List<F32>, feedback: Glide, at: Int = 0 }
+
+// `intake` is how much of the input is recorded, and is none until the first frame.
+data Tape { samples: List<F32>, feedback: Glide, intake: Glide? = none, at: Int = 0 }
 
 // The table hands a kept unit its new sound at once, so a setting that would click if it jumped is
 // kept in the state as one of these. It's `slope` away from its target for each frame that's left.
@@ -133,10 +135,13 @@ fn Lowpass.play(self, edit filter: Filter, input: F32) -> F32 {
 }
 
 fn Echo.play(self, edit tape: Tape, input: F32) -> F32 {
-  output = input + tape.feedback.toward(@feedback) * tape.samples[tape.at]
-  tape.samples[tape.at] = output
+  // A recording that began in the middle of a wave would click at each repeat, so it's faded in.
+  var intake = tape.intake else Glide { target: if input == 0.0 { 1.0 } else { 0.0 } }
+  repeat = tape.feedback.toward(@feedback) * tape.samples[tape.at]
+  tape.samples[tape.at] = intake.toward(1.0) * input + repeat
+  tape.intake = intake
   tape.at = (tape.at + 1) % tape.samples.size
-  output
+  input + repeat
 }
 
 fn radians_per_frame(pitch: Int) -> F64 {
