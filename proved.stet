@@ -94,10 +94,16 @@ pub fn reorder(
   before = (copy units.get(parent), copy units.get(child))
 
   (moved_parent, moved_child) = declare_voice(edit second, name, outer, inner)
-  prove moved_parent == parent and moved_child == child
-  prove before.0 is not none and identical(before.0, units.state_of(parent))
-  prove before.1 is not none and identical(before.1, units.state_of(child))
+  proof {
+    // The second patch gives both units the ids that they're already playing under.
+    prove moved_parent == parent and moved_child == child
+    prove before.0 is not none and identical(before.0, units.state_of(parent))
+    prove before.1 is not none and identical(before.1, units.state_of(child))
+  }
+
   units.apply(second, _ => [2])
+
+  // So the edit keeps their states.
   prove identical(before.0, units.state_of(parent)) and identical(before.1, units.state_of(child))
   before.0 is not none
     and units.get(moved_parent) == before.0

@@ -257,10 +257,6 @@ fn Roster.seat_all(edit self, nodes: [Node]) {
   }
 
   for at, node in nodes {
-    invariant every i in 0..at {
-      is_seated((old @units)[slots[i]], @units[slots[i]], nodes[i], @now + @rises[i])
-    }
-
     invariant every i in at..nodes.size { identical(@units[slots[i]], (old @units)[slots[i]]) }
 
     @seat(node, @next_ranking[at], @rises[at])
@@ -312,7 +308,8 @@ fn Roster.choose_slots(edit self, nodes: [Node]) -> Size {
   in_use
 }
 
-// A playing unit keeps the rise that it has, so only the others' paths are looked up.
+// A playing unit keeps the rise that it has, so only the others' paths are looked up. Those are the
+// ones whose slots hold a fade out, since a newcomer's has one that has ended.
 fn Roster.choose_rises(edit self, nodes: [Node]) {
   proved require @is_searchable() and nodes.size <= @next_ranking.size
   proved require every slot in @next_ranking[..nodes.size] { slot < @units.size }

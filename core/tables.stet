@@ -35,8 +35,8 @@ pub type Table<S: Sound, State: Owned> {
   }
 
 // Makes a table with nothing playing. Fading units need slots too, so to replace one whole patch
-// with another, the capacity has to cover both. With a `fade_in` of 0, units start at full gain.
-// But a unit that takes over a path from another kind always rises over `fade_out`.
+// with another, the capacity has to cover both. A unit rises over `fade_in`, which may be 0, unless
+// another kind is playing or fading at its path. Then it rises over `fade_out`.
 pub fn Table.new(capacity: Capacity, fade_in: Frames, fade_out: Frames) -> Table<S, State> {
   require fade_out > 0
   claim result.capacity() == capacity and result.fade_length() == fade_out
