@@ -69,7 +69,7 @@ A lookup usually reads one slot, and at worst makes one binary search. Cleanup i
 
 | `get` | `advance` | `each`, in all | `apply`, keeping every unit | `apply`, replacing every unit |
 |-|-|-|-|-|
-| 10 ns | 25 ns | 4 µs | 55 µs | 105 µs |
+| 5 ns | 15 ns | 2 µs | 32 µs | 70 µs |
 
 ## What's proved
 The claims are on `Patch.add` and the table's calls, and proved.stet has the laws that span several calls.
