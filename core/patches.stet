@@ -9,7 +9,8 @@ pub trait Sound: Owned + Copy {
   kind(self) -> Int
 }
 
-// Where a unit stands in its tree. A top unit's depth is 0, and its parent is the root.
+// Where a unit's path stands in the tree of paths. A top unit's depth is 0 and its parent is the
+// root, and so are those of a unit with a global name, wherever it's declared.
 internal data Node { id: UnitId, parent: UnitPath, depth: Size }
 
 // What the next child of a path needs to know. The kind is that of the unit there, and the root
@@ -20,6 +21,9 @@ pub type Patch<S: Sound> {
   internal readonly nodes: List<Node>,
   internal readonly sounds: List<S>,
   branches: Map<UnitPath, Branch>,
+
+  // For each unit that's inside another by a global name, the path of that other, its host.
+  internal readonly hosts: Map<UnitPath, UnitPath>,
 } where nodes.size == sounds.size
   // Each unit's id has exactly its sound's kind.
   claim every at, node in @nodes { node.id.kind == @sounds[at].kind() }
@@ -32,13 +36,14 @@ pub type Patch<S: Sound> {
   claim @branches.get(root)?.kind is none
   claim every node in @nodes { @branches.get(node.id.path)?.kind == node.id.kind }
 
-pub type PatchError = duplicate_name(Text) | unknown_parent
+pub type PatchError = duplicate_name(Text) | unknown_parent | global_name_clash(Text)
 
 PatchError is Shown {
   fn text(self) -> Text {
     match self {
       :duplicate_name(name) => "two sibling units are both named \"{name}\""
       :unknown_parent => "a unit's parent isn't in this patch"
+      :global_name_clash(name) => "a global name, \"{name}\", is also another global or top name"
     }
   }
 }
@@ -47,7 +52,7 @@ pub fn Patch.new() -> Patch<S> {
   claim result.nodes.size == 0 and every path: UnitPath { result.unnamed_in(path) == 0 }
 
   top = Branch { kind: none, child_depth: 0 }
-  Patch { nodes: [], sounds: [], branches: Map.of_pairs([(root, top)]) }
+  Patch { nodes: [], sounds: [], branches: Map.of_pairs([(root, top)]), hosts: Map() }
 }
 
 // Declares a unit, inside one that's already in this patch or else at the top. A unit with no name
@@ -75,7 +80,7 @@ pub fn Patch.add(edit self, take sound: S, name: Str? = none, inside: UnitId? = 
     }
   }
 
-  // It's refused exactly when its parent isn't a unit of this patch, or a sibling has its name.
+  // It's refused exactly when its parent isn't a unit of this patch, or its name's path is taken.
   claim fails
     == ((inside is some(outer) and not (old self).has(outer))
       or (name is some(label) and (old self).has_path(above.named(label))))
@@ -86,7 +91,10 @@ pub fn Patch.add(edit self, take sound: S, name: Str? = none, inside: UnitId? = 
   depth = branch.child_depth
   path = if name is some(label) {
     named = parent.named(label)
-    if @branches.has(named) { fail :duplicate_name(label) }
+    if @branches.has(named) {
+      fail if @hosts.has(named) { :global_name_clash(label) } else { :duplicate_name(label) }
+    }
+
     named
   } else {
     branch.unnamed_children += 1
@@ -100,6 +108,35 @@ pub fn Patch.add(edit self, take sound: S, name: Str? = none, inside: UnitId? = 
 
   @nodes.push(Node { id, parent, depth })
   @sounds.push(sound)
+  id
+}
+
+// Declares a unit that has the path of a top unit of this name, wherever it stands. So a later
+// patch can put it somewhere else without restarting it. A call that fails changes nothing.
+pub fn Patch.add_global(edit self, take sound: S, name: Str, inside: UnitId? = none) -> UnitId
+    fails PatchError {
+  claim if succeeds {
+    result == UnitId { path: root.named(name), kind: sound.kind() }
+      and @nodes.map(node => node.id) == (old @nodes).map(node => node.id) + [result]
+      and identical(@sounds, old @sounds + [sound])
+  } else {
+    identical(self, old self)
+  }
+
+  // It takes no position.
+  claim every path: UnitPath { @unnamed_in(path) == (old self).unnamed_in(path) }
+
+  // It's refused exactly when its parent isn't a unit of this patch, or its path is taken.
+  claim fails
+    == ((inside is some(outer) and not (old self).has(outer))
+      or (old self).has_path(root.named(name)))
+
+  if inside is some(outer) and @branches.get(outer.path)?.kind != outer.kind {
+    fail :unknown_parent
+  }
+
+  id = @add(sound, name) catch _ { fail :global_name_clash(name) }
+  if inside is some(outer) { @hosts[id.path] = outer.path }
   id
 }
 

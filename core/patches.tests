@@ -43,3 +43,34 @@ test "no id at the root's path is a parent" {
   var patch = Patch<Toy>.new()
   expect patch.add(sine, inside: UnitId { path: root, kind: each(0, 1) }) fails :unknown_parent
 }
+
+test "a global name gives a top unit's path, and takes no position" {
+  var patch = Patch<Toy>.new()
+  space = patch.add(echo, name: "space")
+  bass = patch.add_global(sine, "bass", inside: space)
+  expect bass == UnitId { path: root.named("bass"), kind: 0 }
+  expect patch.add(sine, inside: bass).path == root.named("bass").at(0)
+  expect patch.add(sine, inside: space).path == space.path.at(0)
+  expect patch.add(sine).path == root.at(0)
+}
+
+test "a global name clashes with a top name or another global one, but not one further down" {
+  var patch = Patch<Toy>.new()
+  space = patch.add(echo, name: "space")
+  bass = patch.add_global(sine, "bass", inside: space)
+  before = copy patch
+  inside = each(none, some(space), some(bass))
+  expect patch.add(each(sine, echo), name: "bass") fails :global_name_clash("bass")
+  expect patch.add_global(sine, "bass", inside) fails :global_name_clash("bass")
+  expect patch.add_global(sine, "space", inside) fails :global_name_clash("space")
+  expect patch == before
+  expect patch.add(sine, name: "bass", inside: space) succeeds
+}
+
+test "a unit with a global name needs its parent to be in the patch" {
+  var patch = Patch<Toy>.new()
+  space = patch.add(echo, name: "space")
+  path = each(root, space.path, root.named("bass"))
+  expect patch.add_global(sine, "bass", inside: UnitId { path, kind: 0 }) fails :unknown_parent
+  expect patch.nodes.size == 1 and patch.hosts.is_empty()
+}
