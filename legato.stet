@@ -7,6 +7,7 @@ import ./core/index
 import ./core/patches
 import ./core/paths
 import ./core/roster
+import ./core/shares
 import ./core/tables
 import ./core/voices
 import ./core/wiring
@@ -23,6 +24,8 @@ pub type Frames = fades.Frames
 pub type NoRoom = roster.NoRoom
 pub type Occupant<S: Sound, State: Owned> = tables.Occupant<S, State>
 pub type Voice = voices.Voice
+pub type Share = shares.Share
+pub type Shares = shares.Shares
 
 // Where every path starts, as in `root.named("drums").at(0)`.
 pub const root: paths.UnitPath = paths.root

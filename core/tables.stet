@@ -2,9 +2,11 @@
 
 import ./fades { Fade, Frames }
 import ./index { Capacity, Slot }
+import ./moves { Moves }
 import ./patches { Patch, Sound }
 import ./paths { UnitId }
 import ./roster { NoRoom, Roster }
+import ./shares { Share, Shares }
 import ./voices { Voice }
 import ./wiring { Wiring }
 
@@ -14,6 +16,7 @@ pub data Occupant<S: Sound, State: Owned> { sound: S, state: State }
 // while the unit plays or fades.
 pub type Table<S: Sound, State: Owned> {
   roster: Roster,
+  moves: Moves,
   wiring: Wiring,
   occupants: List<Occupant<S, State>?>,
 
@@ -45,6 +48,7 @@ pub fn Table.new(capacity: Capacity, fade_in: Frames, fade_out: Frames) -> Table
 
   Table {
     roster: Roster.new(capacity, fade_in, fade_out),
+    moves: Moves.new(capacity),
     wiring: Wiring.new(capacity),
     occupants: List.filled_by(capacity, _ => none),
   }
@@ -119,6 +123,7 @@ pub fn Table.apply(edit self, patch: Patch<S>, start: fn(S) -> State) fails NoRo
   }
 
   @roster.admit(patch.nodes)
+  @moves.follow(@roster, patch.hosts)
   @wiring.rebuild(@roster)
   @occupied = max(@occupied, @roster.size)
   for at, sound in patch.sounds {
@@ -160,6 +165,9 @@ pub fn Table.voice(self, id: UnitId) -> Voice? {
 
   @voice_in(try @roster.find(id))
 }
+
+// Where a unit's output goes in the coming block, or none if it's neither playing nor fading.
+pub fn Table.shares(self, id: UnitId) -> Shares? { @shares_in(try @roster.find(id)) }
 
 // Calls `play` once for each unit that's playing or fading, after all the units that feed it. A
 // fading unit has the sound that it was last declared with.
@@ -280,6 +288,11 @@ fn occupant_in<S: Sound, State: Owned>(
 fn Table.voice_in(self, slot: Slot) -> Voice {
   unit = @roster.units[slot]
   Voice.new(unit.node.id, @wiring.buses[slot], unit.fade, block_start: @roster.now)
+}
+
+fn Table.shares_in(self, slot: Slot) -> Shares {
+  own = Share.new(@moves.place_of(@roster, slot), @moves.placing(slot).share, @roster.now)
+  Shares.new(own, @moves.departures_of(slot))
 }
 
 // The claims are written in terms of these definitions, which are never compiled.

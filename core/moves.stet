@@ -1,0 +1,106 @@
+// Keeps track of where each unit stands, and of the places that it's leaving. Like a gain, a share
+// is worked out from the time, so a fall that has ended needs no cleanup until the next edit.
+
+import ./fades { Fade }
+import ./index { Capacity, Slot }
+import ./paths { UnitPath, root }
+import ./roster { Roster }
+
+// A place that a unit has moved away from, and its falling share there.
+internal data Departure { place: UnitPath, share: Fade }
+
+// `host` is the path that a unit is inside by its global name, or the root for any other unit.
+// `share` is that of its own place, and departures[first..end] are its own, with the newest first.
+internal data Placing { host: UnitPath, share: Fade, first: u32 = 0, end: u32 = 0 }
+
+internal type Moves {
+  placings: List<Placing>,
+  departures: List<Departure>,
+  next_departures: List<Departure>,
+
+  // Whether the last edit left no unit with a host or a departure. The lists are then unused, so
+  // that a set with no global names doesn't pay for them.
+  internal readonly is_idle: Bool = true,
+}
+
+fn settled_in(host: UnitPath) -> Placing { Placing { host, share: fades.fade_in(1.0, 0, 0) } }
+
+internal fn Moves.new(capacity: Capacity) -> Moves {
+  unused = Departure { place: root, share: fades.fade_out(0.0, -1, 1) }
+  Moves {
+    placings: List.filled(capacity, settled_in(root)),
+    departures: List.filled(capacity, unused),
+    next_departures: List.filled(capacity, unused),
+  }
+}
+
+internal fn Moves.placing(self, slot: Slot) -> Placing {
+  if @is_idle { settled_in(root) } else { @placings[slot] }
+}
+
+// This includes any whose falls have ended since the last edit. Those come last.
+internal fn Moves.departures_of(self, slot: Slot) -> [Departure] {
+  placing = @placing(slot)
+  @departures[placing.first..placing.end]
+}
+
+// The path of the unit's parent, or the root if it's at the top.
+internal fn Moves.place_of(self, roster: Roster, slot: Slot) -> UnitPath {
+  host = @placing(slot).host
+  if host == root { roster.units[slot].node.parent } else { host }
+}
+
+// Moves the units of the patch that the roster has just admitted to these hosts.
+internal fn Moves.follow(edit self, roster: Roster, hosts: Map<UnitPath, UnitPath>) {
+  if @is_idle and hosts.is_empty() { return }
+
+  var end: u32 = 0, has_hosts = false
+  for slot in roster.ranking[..roster.size] {
+    unit = roster.units[slot]
+    declared = hosts.get(unit.node.id.path) else root
+    before = if unit.fate is :started { settled_in(declared) } else { @placing(slot) }
+    host = if unit.fate is :vanished { before.host } else { declared }
+    departures = @departures[before.first..before.end]
+    (share, count) = move(before, departures, host, roster, edit @next_departures[end..])
+    @placings[slot] = Placing { host, share, first: end, end: end + count }
+    end += count
+    if host != root { has_hosts = true }
+  }
+
+  swap(edit @departures, edit @next_departures)
+  @is_idle = end == 0 and not has_hosts
+}
+
+// Puts one unit in `host`, where it may be already. Returns its share there, and how many places
+// it's then leaving, which are written to the start of `leaving`.
+//
+// Every other share is gone within `fade_out`, and the new one takes that long to rise. So it gains
+// no faster than they lose, and the total never passes 1.
+fn move(
+  before: Placing,
+  departures: [Departure],
+  host: UnitPath,
+  roster: Roster,
+  edit leaving: [Departure],
+) -> (Fade, u32) {
+  (now, length) = (roster.now, roster.fade_out)
+  var share = before.share, count: u32 = 0
+  if host != before.host {
+    fall = fades.fade_out(before.share.gain(now), now, length)
+    leaving[0] = Departure { place: before.host, share: fall }
+    count = 1
+    share = fades.fade_in(0.0, now, length)
+  }
+
+  for departure in departures {
+    if departure.share.has_died_away(now) { continue }
+    if departure.place == host {
+      share = fades.fade_in(departure.share.gain(now), now, length)
+    } else {
+      leaving[count] = departure
+      count += 1
+    }
+  }
+
+  (share, count)
+}

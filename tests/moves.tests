@@ -1,0 +1,163 @@
+// What a performer hears when the unit named "bass" is moved by its global name.
+
+import legato { Capacity, Frames, Patch, Sound, Table, UnitId, UnitPath, root }
+
+type Kind = riff | drone | filter | echo
+
+Kind is Sound {
+  fn kind(self) -> Int { Int(self) }
+}
+
+// Here a unit's state is the number of units that were started before it.
+type Stage { units: Table<Kind, Int>, starts: Int = 0 }
+
+fn top(name: Str, kind: Kind) -> UnitId { UnitId { path: root.named(name), kind: Int(kind) } }
+
+const bass = top("bass", :riff)
+const child = UnitId { path: bass.path.at(0), kind: Int(Kind.drone) }
+const space = top("space", :filter)
+const hall = top("hall", :echo)
+
+fn bare() -> Patch<Kind> {
+  var patch = Patch<Kind>.new()
+  _ = patch.add(:drone, inside: patch.add(:riff, name: "bass"))
+  patch
+}
+
+fn wrap(name: Str = "space", effect: Kind = :filter, source: Kind = :riff) -> Patch<Kind> {
+  var patch = Patch<Kind>.new()
+  outer = patch.add(effect, name)
+  _ = patch.add(:drone, inside: patch.add_global(source, "bass", inside: outer))
+  patch
+}
+
+// Returns the kinds that the edit started.
+fn Stage.apply(edit self, patch: Patch<Kind>) -> List<Kind> {
+  var started = List<Kind>()
+  @units.apply(patch, kind => {
+    started.push(kind)
+    @starts + started.size - 1
+  })
+
+  @starts += started.size
+  started
+}
+
+// Applies the patch, and then lets time pass.
+fn Stage.play(edit self, patch: Patch<Kind>, frames: Frames) {
+  _ = @apply(patch)
+  @units.advance(frames)
+}
+
+fn full_bass(capacity: Capacity = 8) -> Stage {
+  var stage = Stage { units: Table.new(capacity, fade_in: 480, fade_out: 4800) }
+  stage.play(bare(), 480)
+  stage
+}
+
+fn Stage.has_gain(self, id: UnitId, gain: F32) -> Bool {
+  @units.voice(id) is some(voice) and (voice.gain(0) - gain).abs() < 1e-6
+}
+
+// The unit should have these shares, in this order, and no others.
+fn Stage.expect_shares(self, id: UnitId, expected: [(UnitPath, F32)]) {
+  shares = (@units.shares(id) else panic("the unit should be in the table")).list()
+  expect shares.map(share => share.place) == expected.map(((place, _)) => place)
+  for at, share in shares { expect (share.level(0) - expected[at].1).abs() < 1e-6 }
+}
+
+test "a wrap starts only the filter, and hands the bass over to it in one fade" {
+  var stage = full_bass()
+  expect stage.apply(wrap()) == [:filter] and stage.units.size() == 3
+  expect stage.units.get(bass) == 0 and stage.has_gain(bass, 1.0)
+  expect stage.units.get(child) == 1 and stage.has_gain(child, 1.0)
+  stage.expect_shares(bass, [(space.path, 0.0), (root, 1.0)])
+  stage.expect_shares(child, [(bass.path, 1.0)])
+
+  stage.units.advance(480)
+  stage.expect_shares(bass, [(space.path, 0.1), (root, 0.9)])
+
+  stage.units.advance(720)
+  if each(false, true) { expect stage.apply(wrap()) == [] }
+  stage.units.advance(1200)
+  stage.expect_shares(bass, [(space.path, 0.5), (root, 0.5)])
+
+  stage.units.advance(2400)
+  stage.expect_shares(bass, [(space.path, 1.0)])
+  expect stage.units.get(bass) == 0 and stage.has_gain(bass, 1.0)
+  expect stage.units.get(child) == 1 and stage.has_gain(child, 1.0)
+}
+
+test "a move that's undone turns both shares around" {
+  var stage = full_bass(capacity: 4)
+  stage.play(wrap(), 1200)
+  expect stage.apply(bare()) == []
+  stage.expect_shares(bass, [(root, 0.75), (space.path, 0.25)])
+
+  stage.units.advance(2400)
+  stage.expect_shares(bass, [(root, 0.875), (space.path, 0.125)])
+
+  stage.units.advance(2400)
+  stage.expect_shares(bass, [(root, 1.0)])
+
+  var two_more = bare()
+  for _ in 0..2 { _ = two_more.add(:drone) }
+  expect stage.units.size() == 2 and stage.apply(two_more).size == 2
+  stage.expect_shares(bass, [(root, 1.0)])
+}
+
+test "a second move leaves the first one's fall alone" {
+  var stage = full_bass()
+  stage.play(wrap(), 480)
+  stage.play(wrap("hall", :echo), 480)
+  stage.expect_shares(bass, [(hall.path, 0.1), (space.path, 0.09), (root, 0.8)])
+}
+
+test "deleting a unit doesn't disturb its shares" {
+  var stage = full_bass(), empty_filter = Patch<Kind>.new()
+  _ = empty_filter.add(:filter, name: "space")
+  stage.play(wrap(), 2400)
+  stage.play(empty_filter, 1200)
+  expect stage.has_gain(bass, 0.75)
+  stage.expect_shares(bass, [(space.path, 0.75), (root, 0.25)])
+}
+
+test "a fading unit that returns in another place moves there" {
+  var stage = full_bass()
+  stage.play(wrap(), 4800)
+  stage.play(Patch.new(), 2400)
+  expect stage.apply(bare()) == []
+
+  stage.units.advance(240)
+  expect stage.has_gain(bass, 0.75)
+  stage.expect_shares(bass, [(root, 0.05), (space.path, 0.95)])
+
+  stage.units.advance(2160)
+  expect stage.units.get(space) is none
+  stage.expect_shares(bass, [(root, 0.5), (space.path, 0.5)])
+
+  stage.units.advance(2400)
+  stage.expect_shares(bass, [(root, 1.0)])
+}
+
+test "changing kind and place at once is a swap, and the old unit fades where it was" {
+  var stage = full_bass()
+  new_bass = top("bass", :drone)
+  expect stage.apply(wrap(source: :drone)) == [:filter, :drone] and stage.units.get(child) == 1
+
+  stage.units.advance(2400)
+  expect stage.has_gain(bass, 0.5) and stage.has_gain(new_bass, 0.5)
+  stage.expect_shares(bass, [(root, 1.0)])
+  stage.expect_shares(new_bass, [(space.path, 1.0)])
+}
+
+test "a newcomer has none of the shares of the unit whose slot it takes" {
+  var stage = full_bass(capacity: 4)
+  stage.play(wrap(), 0)
+  stage.play(Patch.new(), 4800)
+  expect stage.units.shares(bass) is none
+  stage.play(wrap("hall", :echo), 0)
+  stage.expect_shares(bass, [(hall.path, 1.0)])
+  stage.expect_shares(hall, [(root, 1.0)])
+  stage.expect_shares(child, [(bass.path, 1.0)])
+}
