@@ -3,8 +3,9 @@
 
 import ./fades { Fade }
 import ./index { Capacity, Slot }
+import ./patches { Hosts, Node }
 import ./paths { UnitPath, root }
-import ./roster { Roster }
+import ./roster { ExtraSlots, Roster }
 
 // A place that a unit has moved away from, and its falling share there.
 internal data Departure { place: UnitPath, share: Fade }
@@ -50,9 +51,41 @@ internal fn Moves.place_of(self, roster: Roster, slot: Slot) -> UnitPath {
   if host == root { roster.units[slot].node.parent } else { host }
 }
 
+internal fn Moves.stays_idle(self, hosts: Hosts) -> Bool { @is_idle and hosts.is_empty() }
+
+// How many places would be being left after an edit, since each takes a slot.
+internal fn Moves.slots_needed(self, roster: Roster, nodes: [Node], hosts: Hosts) -> ExtraSlots {
+  if @stays_idle(hosts) { return ExtraSlots { now: 0, after_fades: 0 } }
+
+  var now = roster.ranking[..roster.size].sum(slot => {
+    @departures_of(slot).count(departure => not departure.share.has_died_away(roster.now))
+  })
+
+  var after_fades = 0
+  for node in nodes {
+    slot = roster.find(node.id) else continue
+    host = hosts.get(node.id.path) else root
+    if host == @placing(slot).host { continue }
+
+    // A move back trades one departure for another.
+    if not @is_leaving(slot, host, roster.now) { now += 1 }
+
+    // After the wait, a unit that's now fading would start afresh, and not move.
+    if not roster.units[slot].fade.is_out { after_fades += 1 }
+  }
+
+  ExtraSlots { now, after_fades }
+}
+
+fn Moves.is_leaving(self, slot: Slot, place: UnitPath, now: Int) -> Bool {
+  @departures_of(slot).any(departure => {
+    departure.place == place and not departure.share.has_died_away(now)
+  })
+}
+
 // Moves the units of the patch that the roster has just admitted to these hosts.
-internal fn Moves.follow(edit self, roster: Roster, hosts: Map<UnitPath, UnitPath>) {
-  if @is_idle and hosts.is_empty() { return }
+internal fn Moves.follow(edit self, roster: Roster, hosts: Hosts) {
+  if @stays_idle(hosts) { return }
 
   var end: u32 = 0, has_hosts = false
   for slot in roster.ranking[..roster.size] {

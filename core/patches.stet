@@ -13,6 +13,9 @@ pub trait Sound: Owned + Copy {
 // root, and so are those of a unit with a global name, wherever it's declared.
 internal data Node { id: UnitId, parent: UnitPath, depth: Size }
 
+// For the path of each unit that's inside another by a global name, the path of that other.
+internal type Hosts = Map<UnitPath, UnitPath>
+
 // What the next child of a path needs to know. The kind is that of the unit there, and the root
 // has none.
 type Branch { kind: Int?, child_depth: Size, unnamed_children: Size = 0 }
@@ -21,9 +24,7 @@ pub type Patch<S: Sound> {
   internal readonly nodes: List<Node>,
   internal readonly sounds: List<S>,
   branches: Map<UnitPath, Branch>,
-
-  // For each unit that's inside another by a global name, the path of that other, its host.
-  internal readonly hosts: Map<UnitPath, UnitPath>,
+  internal readonly hosts: Hosts,
 } where nodes.size == sounds.size
   // Each unit's id has exactly its sound's kind.
   claim every at, node in @nodes { node.id.kind == @sounds[at].kind() }

@@ -33,8 +33,13 @@ internal type Roster {
   indexed_size: ProofOnly<Size> = proof_only(0),
 } where fade_out > 0
 
-// `needed` counts the new patch's units, and those that would be fading beside them.
-// `fits_after_fades` says whether the edit would fit once the units that are now fading have gone.
+// What an edit needs beside a slot for each unit, if it's made now or once all the fades have
+// ended.
+internal data ExtraSlots { now: Size, after_fades: Size }
+
+// `needed` counts the new patch's units, those that would be fading beside them, and the places
+// that units would be leaving. `fits_after_fades` says whether the edit would fit once the units
+// and the shares that are now fading have gone.
 pub data NoRoom { needed: Int, capacity: Int, fits_after_fades: Bool }
 
 NoRoom is Shown {
@@ -109,55 +114,43 @@ internal fn Roster.advance(edit self, frames: Frames) {
 }
 
 // Makes `nodes` the patch that's playing. Afterward, nodes[i] is in the slot ranking[i].
-internal fn Roster.admit(edit self, nodes: [Node]) fails NoRoom {
+internal fn Roster.admit(edit self, nodes: [Node]) {
   spec before = old self
 
   proved require @is_valid() and nodes.all_distinct(node => node.id)
+  proved require @size + @newcomers(nodes) <= @units.size
   claim @is_valid()
-  claim fails == (before.size + before.newcomers(nodes) > before.units.size)
-  claim if succeeds {
-    @size == before.size + before.newcomers(nodes) and @size >= nodes.size
-  }
+  claim @size == before.size + before.newcomers(nodes) and @size >= nodes.size
 
   // A unit that's here keeps its slot, and only the others are started.
   claim every id: UnitId {
     if before.slot_of(id) is some(slot) { @slot_of(id) == slot }
   }
 
-  claim if succeeds {
-    every at, node in nodes {
-      @slot_of(node.id) == @ranking[at]
-        and @frames_left(node.id) is none
-        and (@units[@ranking[at]].fate is :started) == (before.slot_of(node.id) is none)
-    }
+  claim every at, node in nodes {
+    @slot_of(node.id) == @ranking[at]
+      and @frames_left(node.id) is none
+      and (@units[@ranking[at]].fate is :started) == (before.slot_of(node.id) is none)
   }
 
   // A playing unit goes on with its rise, and any other of the patch's begins a whole one.
-  claim if succeeds {
-    every node in nodes {
-      whole = if before.has_other_kind(node.id) { @fade_out } else { @fade_in }
-      @rise_left(node.id) == (before.rise_left(node.id) else whole)
-    }
+  claim every node in nodes {
+    whole = if before.has_other_kind(node.id) { @fade_out } else { @fade_in }
+    @rise_left(node.id) == (before.rise_left(node.id) else whole)
   }
 
   // A unit that's left out goes on with its fade, or begins a whole one.
-  claim if succeeds {
-    every id: UnitId {
-      if not nodes.any(node => node.id == id) {
-        @slot_of(id) == before.slot_of(id)
-          and (@slot_of(id) is none or @frames_left(id) == (before.frames_left(id) else @fade_out))
-      }
+  claim every id: UnitId {
+    if not nodes.any(node => node.id == id) {
+      @slot_of(id) == before.slot_of(id)
+        and (@slot_of(id) is none or @frames_left(id) == (before.frames_left(id) else @fade_out))
     }
   }
 
   // So the units that are ranked after the patch's are all in the slots that they had.
-  claim if succeeds {
-    every slot in @ranking[nodes.size..@size] {
-      before.in_use().has(slot) and before.units[slot].node.id == @units[slot].node.id
-    }
+  claim every slot in @ranking[nodes.size..@size] {
+    before.in_use().has(slot) and before.units[slot].node.id == @units[slot].node.id
   }
-
-  if @refusal(nodes) is some(no_room) { fail no_room }
 
   // The index reads the ids in the slots, so no slot may change hands until every lookup is done.
   @mark_vanished()
@@ -264,18 +257,20 @@ fn Roster.seat_all(edit self, nodes: [Node]) {
 }
 
 // Every unit here keeps its slot through an edit, if only to fade, so newcomers need vacant ones.
-fn Roster.refusal(self, nodes: [Node]) -> NoRoom? {
+internal fn Roster.refusal(self, nodes: [Node], extra: ExtraSlots) -> NoRoom? {
   proved require @is_searchable()
-  claim (result is none) == (@size + @newcomers(nodes) <= @units.size)
+  claim (result is none) == (@size + @newcomers(nodes) + extra.now <= @units.size)
 
   capacity = @units.size
-  if @size + nodes.size <= capacity { return none }
-  needed = @size + nodes.count(node => @find(node.id) is none)
+  if @size + nodes.size + extra.now <= capacity { return none }
+  units = @size + nodes.count(node => @find(node.id) is none)
+  needed = units + extra.now
   if needed <= capacity { return none }
 
   fading = @ranking[..@size].count(slot => @units[slot].fade.is_out)
   returning = nodes.count(node => @find(node.id) is some(slot) and @units[slot].fade.is_out)
-  NoRoom { needed, capacity, fits_after_fades: needed - (fading - returning) <= capacity }
+  needed_later = units - (fading - returning) + extra.after_fades
+  NoRoom { needed, capacity, fits_after_fades: needed_later <= capacity }
 }
 
 // Ranks each node's own slot, or else a vacant one. Returns how many slots are then in use.

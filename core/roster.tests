@@ -28,7 +28,8 @@ test "slots stay ranked, and only vacant ones change hands" (spare: Few, steps: 
       :admit(units) => {
         before = copy roster
         nodes = nodes_for(units)
-        roster.admit(nodes) catch NoRoom(_) { continue }
+        if roster.refusal(nodes, ExtraSlots { now: 0, after_fades: 0 }) is not none { continue }
+        roster.admit(nodes)
         for at, node in nodes {
           slot = roster.ranking[at]
           expect (roster.units[slot].fate is :started) == before.is_vacant(slot)

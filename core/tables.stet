@@ -38,8 +38,9 @@ pub type Table<S: Sound, State: Owned> {
   }
 
 // Makes a table with nothing playing. Fading units need slots too, so to replace one whole patch
-// with another, the capacity has to cover both. A unit rises over `fade_in`, which may be 0, unless
-// another kind is playing or fading at its path. Then it rises over `fade_out`.
+// with another, the capacity has to cover both. So does each place that a unit is leaving. A unit
+// rises over `fade_in`, which may be 0, unless another kind is playing or fading at its path. Then
+// it rises over `fade_out`, which is also how long a move takes.
 pub fn Table.new(capacity: Capacity, fade_in: Frames, fade_out: Frames) -> Table<S, State> {
   require fade_out > 0
   claim result.capacity() == capacity and result.fade_length() == fade_out
@@ -68,11 +69,13 @@ pub fn Table.bus_count(self) -> Size { @wiring.size + 1 }
 // leaves out begin to fade. If that wouldn't all fit, nothing changes, and `start` isn't called.
 pub fn Table.apply(edit self, patch: Patch<S>, start: fn(S) -> State) fails NoRoom {
   spec before = old self
-  spec needed = before.size() + patch.nodes.count(node => not before.has(node.id))
+  spec units = before.size() + patch.nodes.count(node => not before.has(node.id))
+  spec needed = units + before.moves.slots_needed(before.roster, patch.nodes, patch.hosts).now
 
-  // An edit is refused only if its units and the fading ones don't all fit, and then whole.
+  // An edit is refused only if its units, the fading ones and the places being left don't all fit,
+  // and then whole.
   claim fails == (needed > before.capacity())
-  claim if fails { identical(self, before) } else { @size() == needed }
+  claim if fails { identical(self, before) } else { @size() == units }
 
   // A unit that's here keeps exactly its state, wherever the patch has it or if it's left out.
   claim every id: UnitId {
@@ -121,6 +124,9 @@ pub fn Table.apply(edit self, patch: Patch<S>, start: fn(S) -> State) fails NoRo
       @occupants.get(slot) is some(some(after)) and identical(after.state, earlier.state)
     }
   }
+
+  extra = @moves.slots_needed(@roster, patch.nodes, patch.hosts)
+  if @roster.refusal(patch.nodes, extra) is some(no_room) { fail no_room }
 
   @roster.admit(patch.nodes)
   @moves.follow(@roster, patch.hosts)

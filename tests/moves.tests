@@ -1,6 +1,6 @@
 // What a performer hears when the unit named "bass" is moved by its global name.
 
-import legato { Capacity, Frames, Patch, Sound, Table, UnitId, UnitPath, root }
+import legato { Capacity, Frames, NoRoom, Patch, Sound, Table, UnitId, UnitPath, root }
 
 type Kind = riff | drone | filter | echo
 
@@ -160,4 +160,27 @@ test "a newcomer has none of the shares of the unit whose slot it takes" {
   stage.expect_shares(bass, [(hall.path, 1.0)])
   stage.expect_shares(hall, [(root, 1.0)])
   stage.expect_shares(child, [(bass.path, 1.0)])
+}
+
+test "a place that's being left needs a slot, and waiting won't make one" {
+  var stage = full_bass(capacity: 3)
+  expect stage.apply(wrap()) fails NoRoom { needed: 4, capacity: 3, fits_after_fades: false }
+  stage.expect_shares(bass, [(root, 1.0)])
+}
+
+test "it gives the slot back when its fall ends" {
+  var stage = full_bass(capacity: 4), with_hat = wrap()
+  _ = with_hat.add(:drone, name: "hat")
+  stage.play(wrap(), 4799)
+  expect stage.apply(with_hat) fails NoRoom { needed: 5, capacity: 4, fits_after_fades: true }
+  stage.units.advance(1)
+  expect stage.apply(with_hat) == [:drone]
+}
+
+test "a fading unit that can't move for lack of a slot could start afresh after a wait" {
+  var stage = full_bass(capacity: 3)
+  stage.play(Patch.new(), 4799)
+  expect stage.apply(wrap()) fails NoRoom { needed: 4, capacity: 3, fits_after_fades: true }
+  stage.units.advance(1)
+  expect stage.apply(wrap()).size == 3
 }
