@@ -4,6 +4,7 @@ pub module
 
 import ./core/fades
 import ./core/index
+import ./core/loops
 import ./core/patches
 import ./core/paths
 import ./core/roster
@@ -22,6 +23,7 @@ pub type Table<S: Sound, State: Owned> = tables.Table<S, State>
 pub type Capacity = index.Capacity
 pub type Frames = fades.Frames
 pub type NoRoom = roster.NoRoom
+pub type Loop = loops.Loop
 pub type Occupant<S: Sound, State: Owned> = tables.Occupant<S, State>
 pub type Voice = voices.Voice
 pub type Share = shares.Share

@@ -3,7 +3,7 @@
 
 import ./core/fades
 import ./core/roster
-import ./legato { Capacity, Frames, NoRoom, Occupant, Patch, Sound, Table, UnitId }
+import ./legato { Capacity, Frames, Occupant, Patch, Sound, Table, UnitId }
 
 pub data Tone { kind: Int, hz: Int }
 
@@ -126,7 +126,7 @@ pub fn perform(capacity: Capacity, fade_in: Frames, fade_out: Frames, steps: [St
     invariant is_unmixed and has_right_stamps(units)
 
     match step {
-      :evaluate(patch) => units.apply(patch, tone => Stamped { kind: tone.kind }) catch NoRoom(_) {}
+      :evaluate(patch) => units.apply(patch, tone => Stamped { kind: tone.kind }) catch _ {}
       :play(id) => if edit units.get(id) is some(state) {
         if state.kind != id.kind { is_unmixed = false }
         state.blocks = state.blocks +% 1
@@ -163,7 +163,7 @@ pub fn delete(edit units: Tapes, id: UnitId, patch: Patch<Tone>, later: [Step]) 
     invariant if left > 0 { units.frames_left(id) == left } else { not units.has(id) }
 
     match step {
-      :evaluate(other) => units.apply(other, _ => []) catch NoRoom(_) {}
+      :evaluate(other) => units.apply(other, _ => []) catch _ {}
       :play(_) => units.each((_, tone, edit tape) => tape.push(tone.hz))
       :advance(frames) => units.advance(frames)
       :reclaim => _ = units.reclaim()
@@ -190,7 +190,7 @@ pub fn perform_swaps(
     invariant takes_turns(units)
 
     match step {
-      :evaluate(patch) => units.apply(patch, _ => []) catch NoRoom(_) {}
+      :evaluate(patch) => units.apply(patch, _ => []) catch _ {}
       :play(_) => units.each((_, tone, edit tape) => tape.push(tone.hz))
       :advance(frames) => units.advance(frames)
       :reclaim => _ = units.reclaim()

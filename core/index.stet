@@ -65,6 +65,9 @@ internal fn SlotIndex.first_position(self, path: UnitPath, id_in: fn(Slot) -> Un
   start + u32(count_leading(run, slot => is_before(id_in(slot), lowest)))
 }
 
+// The indexed slots, in the order that `first_position` counts them.
+internal fn SlotIndex.slots(self) -> [Slot] { @entries[..@starts[@bucket_count]] }
+
 // Replaces all the entries with these slots, whose ids must all differ.
 internal fn SlotIndex.rebuild(edit self, slots: [Slot], id_in: fn(Slot) -> UnitId) {
   claim if slots.all_distinct(slot => slot) { @holds(slots, id_in) }

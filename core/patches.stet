@@ -141,6 +141,16 @@ pub fn Patch.add_global(edit self, take sound: S, name: Str, inside: UnitId? = n
   id
 }
 
+// The path of the unit that this one was declared inside, or the root if it's at the top.
+internal fn Patch.place_of(self, node: Node) -> UnitPath {
+  @hosts.get(node.id.path) else node.parent
+}
+
+// Where the unit with this path is among the nodes. The root's branch comes before theirs.
+internal fn Patch.position_of(self, path: UnitPath) -> Size? {
+  Size.of((try @branches.position(path)) - 1)
+}
+
 // The claims are written in terms of these definitions, which are never compiled.
 
 pub spec fn Patch.has(self, id: UnitId) -> Bool {

@@ -89,6 +89,15 @@ internal fn Roster.path_number(self, path: UnitPath) -> u32 {
   @index.first_position(path, slot => @id_in(slot))
 }
 
+// The number of a path that was on the roster at the last edit, and none for any other.
+internal fn Roster.find_path(self, path: UnitPath) -> u32? {
+  number = @path_number(path)
+  if @id_in(try @index.slots().get(number)).path == path { number } else { none }
+}
+
+// Every path's number is below this.
+internal fn Roster.path_limit(self) -> Size { @index.slots().size }
+
 // Lets time pass, and vacates the slots of all the units whose fades have ended.
 internal fn Roster.advance(edit self, frames: Frames) {
   proved require @is_valid()

@@ -1,7 +1,9 @@
 // Keeps each unit's sound and state, in the slot that the roster gives it.
 
 import ./fades { Fade, Frames }
+import ./graphs { Graph }
 import ./index { Capacity, Slot }
+import ./loops { Loop, find_loop }
 import ./moves { Moves }
 import ./patches { Patch, Sound }
 import ./paths { UnitId }
@@ -19,6 +21,9 @@ pub type Table<S: Sound, State: Owned> {
   moves: Moves,
   wiring: Wiring,
   occupants: List<Occupant<S, State>?>,
+
+  // An edit works in this, and leaves it empty.
+  graph: Graph,
 
   // The slots that are ranked from the roster's size up to here still hold removed units' states.
   occupied: Size = 0,
@@ -52,6 +57,9 @@ pub fn Table.new(capacity: Capacity, fade_in: Frames, fade_out: Frames) -> Table
     moves: Moves.new(capacity),
     wiring: Wiring.new(capacity),
     occupants: List.filled_by(capacity, _ => none),
+
+    // There's room for the table's paths and links, a patch's, and the top.
+    graph: Graph.new(points: 2 * capacity + 1, links: 2 * capacity),
   }
 }
 
@@ -66,15 +74,17 @@ pub fn Table.bus_count(self) -> Size { @wiring.size + 1 }
 
 // Replaces the running patch. A unit whose path and kind are already here, even fading, keeps its
 // state and takes the new sound. Any other gets its state from `start`, and those that the patch
-// leaves out begin to fade. If that wouldn't all fit, nothing changes, and `start` isn't called.
-pub fn Table.apply(edit self, patch: Patch<S>, start: fn(S) -> State) fails NoRoom {
+// leaves out begin to fade. If that wouldn't all fit, or else if sound would go round in a loop,
+// nothing changes, and `start` isn't called.
+pub fn Table.apply(edit self, patch: Patch<S>, start: fn(S) -> State) fails NoRoom | Loop {
   spec before = old self
   spec units = before.size() + patch.nodes.count(node => not before.has(node.id))
   spec needed = units + before.moves.slots_needed(before.roster, patch.nodes, patch.hosts).now
 
-  // An edit is refused only if its units, the fading ones and the places being left don't all fit,
-  // and then whole.
-  claim fails == (needed > before.capacity())
+  // There's no room only if the units, the fading ones and the places being left don't all fit.
+  claim (fails NoRoom) == (needed > before.capacity())
+
+  // An edit is refused whole.
   claim if fails { identical(self, before) } else { @size() == units }
 
   // A unit that's here keeps exactly its state, wherever the patch has it or if it's left out.
@@ -127,6 +137,9 @@ pub fn Table.apply(edit self, patch: Patch<S>, start: fn(S) -> State) fails NoRo
 
   extra = @moves.slots_needed(@roster, patch.nodes, patch.hosts)
   if @roster.refusal(patch.nodes, extra) is some(no_room) { fail no_room }
+  if not @moves.stays_idle(patch.hosts) {
+    if find_loop(edit @graph, @roster, @moves, patch) is some(found) { fail found }
+  }
 
   @roster.admit(patch.nodes)
   @moves.follow(@roster, patch.hosts)

@@ -155,7 +155,7 @@ fn Both.evaluate(edit self, lines: [Line], step: Int) {
     @plain = next
   } else {
     later = plain_edit(@plain.filter(unit => not unit.is_leaving), declared, step, @fades)
-    @real.apply(patch, _ => panic("a refused edit started a unit")) catch refusal {
+    @real.apply(patch, _ => panic("a refused edit started a unit")) catch NoRoom(refusal) {
       expect refusal
         == NoRoom { needed: next.size, capacity, fits_after_fades: later.size <= capacity }
       return

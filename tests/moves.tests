@@ -1,6 +1,6 @@
 // What a performer hears when the unit named "bass" is moved by its global name.
 
-import legato { Capacity, Frames, NoRoom, Patch, Sound, Table, UnitId, UnitPath, root }
+import legato { Capacity, Frames, Loop, NoRoom, Patch, Sound, Table, UnitId, UnitPath, root }
 
 type Kind = riff | drone | filter | echo
 
@@ -184,3 +184,55 @@ test "a fading unit that can't move for lack of a slot could start afresh after 
   stage.units.advance(1)
   expect stage.apply(wrap()).size == 3
 }
+
+// Each unit is inside the one before it, by a global name.
+fn chain(units: [(Str, Kind)]) -> Patch<Kind> {
+  var patch = Patch<Kind>.new(), inside: UnitId? = none
+  for (name, kind) in units { inside = patch.add_global(kind, name, inside) }
+  patch
+}
+
+fn filter_in_echo(capacity: Capacity = 8) -> Stage {
+  var stage = Stage { units: Table.new(capacity, fade_in: 480, fade_out: 4800) }
+  stage.play(chain([("echo", :echo), ("filter", :filter)]), 480)
+  stage
+}
+
+fn echo_in_filter() -> Patch<Kind> { chain([("filter", :filter), ("echo", :echo)]) }
+
+test "two units can only trade places once neither feeds the other" {
+  var stage = filter_in_echo(), side_by_side = chain([("filter", :filter)])
+  _ = side_by_side.add(:echo, name: "echo")
+  (echo, filter) = (top("echo", :echo), top("filter", :filter))
+  expect stage.apply(echo_in_filter()) fails Loop { unit: echo, position: 1 }
+  stage.expect_shares(filter, [(echo.path, 1.0)])
+  stage.expect_shares(echo, [(root, 1.0)])
+
+  stage.play(side_by_side, 4799)
+  expect stage.apply(echo_in_filter()) fails Loop { unit: echo, position: 1 }
+  stage.units.advance(1)
+  expect stage.apply(echo_in_filter()) == []
+}
+
+test "or at once, if one of them starts afresh under an ordinary name" {
+  var stage = filter_in_echo(), patch = Patch<Kind>.new()
+  _ = patch.add(:echo, name: "echo", inside: patch.add(:filter, name: "filter"))
+  expect stage.apply(patch) == [:echo]
+}
+
+test "a fading unit counts toward a loop" {
+  var stage = filter_in_echo()
+  others = chain([("filter", :riff), ("echo", :drone)])
+  stage.play(Patch.new(), 4799)
+  expect stage.apply(others) fails Loop { unit: top("echo", :drone), position: 1 }
+  stage.units.advance(1)
+  expect stage.apply(others) == [:riff, :drone]
+}
+
+test "an edit that's a loop and doesn't fit is refused for room" {
+  var stage = filter_in_echo(capacity: 3)
+  expect stage.apply(echo_in_filter()) fails NoRoom { needed: 4, .. }
+}
+
+expect "{Loop { unit: bass, position: 1 }}"
+  == "the edit would send sound round in a loop, through unit 2 of the patch"
