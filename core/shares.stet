@@ -1,25 +1,40 @@
 // How a unit's output is divided among its own place and the ones that it's leaving.
 
 import ./fades { Fade, Frames }
-import ./moves { Departure }
+import ./index { Slot }
+import ./moves { Departure, Moves }
 import ./paths { UnitPath }
+import ./roster { Roster }
+import ./wiring { Wiring }
 
-// The part of a unit's output that goes to one place, which is a path or `root` for the top. Like a
-// voice, it's only good until the table's next `advance` or `apply`.
-pub type Share { pub readonly place: UnitPath, fade: Fade, block_start: Int }
-
-internal fn Share.new(place: UnitPath, fade: Fade, block_start: Int) -> Share {
-  Share { place, fade, block_start }
+// The part of a unit's output that goes to one place, which is a path or `root` for the top. It's
+// added to the bus `output`. A share is only good until the table's next `advance` or `apply`.
+pub type Share {
+  pub readonly place: UnitPath,
+  pub readonly output: u32,
+  fade: Fade,
+  block_start: Int,
 }
 
 // How large a part it is, from 0 to 1, at this frame of the block. It applies after the gain.
 pub fn Share.level(self, frame: Frames) -> F32 { @fade.gain(@block_start + frame) }
 
 // A unit's shares: first its own place's, and then those that are falling, from the newest.
-pub type Shares { own: Share?, departures: [Departure], block_start: Int }
+pub type Shares { own: Share?, departures: [Departure], outputs: [u32], block_start: Int }
 
-internal fn Shares.new(own: Share, departures: [Departure]) -> Shares {
-  Shares { own, departures, block_start: own.block_start }
+internal fn Shares.new(slot: Slot, roster: Roster, moves: Moves, wiring: Wiring) -> Shares {
+  placing = moves.placing(slot)
+  Shares {
+    own: Share {
+      place: moves.place_of(roster, slot),
+      output: wiring.buses[slot].output,
+      fade: placing.share,
+      block_start: roster.now,
+    },
+    departures: moves.departures_of(slot),
+    outputs: wiring.departure_buses[placing.first..placing.end],
+    block_start: roster.now,
+  }
 }
 
 pub Shares is Iterator {
@@ -27,9 +42,11 @@ pub Shares is Iterator {
     if @own.take() is some(own) { return own }
 
     // Falls all have one length, so once one has ended, the older ones have too.
-    departure = try @departures.first()
-    if departure.share.has_died_away(@block_start) { return none }
+    Departure { place, share } = try @departures.first()
+    if share.has_died_away(@block_start) { return none }
+    output = @outputs[0]
     @departures = @departures[1..]
-    Share.new(departure.place, departure.share, @block_start)
+    @outputs = @outputs[1..]
+    Share { place, output, fade: share, block_start: @block_start }
   }
 }

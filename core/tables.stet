@@ -8,7 +8,7 @@ import ./moves { Moves }
 import ./patches { Patch, Sound }
 import ./paths { UnitId }
 import ./roster { NoRoom, Roster }
-import ./shares { Share, Shares }
+import ./shares { Shares }
 import ./voices { Voice }
 import ./wiring { Wiring }
 
@@ -68,9 +68,9 @@ pub fn Table.capacity(self) -> Size { @roster.units.size }
 // How many units are playing or fading.
 pub fn Table.size(self) -> Size { @roster.size }
 
-// Every voice's buses are numbered below this. It changes only at an edit, and is at most one more
-// than the capacity.
-pub fn Table.bus_count(self) -> Size { @wiring.size + 1 }
+// Every voice's and share's buses are numbered below this. It changes only at an edit, and is at
+// most one more than the capacity.
+pub fn Table.bus_count(self) -> Size { @wiring.bus_count }
 
 // Replaces the running patch. A unit whose path and kind are already here, even fading, keeps its
 // state and takes the new sound. Any other gets its state from `start`, and those that the patch
@@ -143,7 +143,7 @@ pub fn Table.apply(edit self, patch: Patch<S>, start: fn(S) -> State) fails NoRo
 
   @roster.admit(patch.nodes)
   @moves.follow(@roster, patch.hosts)
-  @wiring.rebuild(@roster)
+  @wiring.rebuild(@roster, @moves, edit @graph)
   @occupied = max(@occupied, @roster.size)
   for at, sound in patch.sounds {
     invariant every i in at..@roster.ranking.size {
@@ -186,11 +186,13 @@ pub fn Table.voice(self, id: UnitId) -> Voice? {
 }
 
 // Where a unit's output goes in the coming block, or none if it's neither playing nor fading.
-pub fn Table.shares(self, id: UnitId) -> Shares? { @shares_in(try @roster.find(id)) }
+pub fn Table.shares(self, id: UnitId) -> Shares? {
+  Shares.new(try @roster.find(id), @roster, @moves, @wiring)
+}
 
 // Calls `play` once for each unit that's playing or fading, after all the units that feed it. A
 // fading unit has the sound that it was last declared with.
-pub fn Table.each(edit self, play: fn(Voice, S, edit State)) {
+pub fn Table.each_with_shares(edit self, play: fn(Voice, Shares, S, edit State)) {
   // Each unit is played once, with its own sound and state.
   claim before play_unit<S, State>(voice, occupant) {
     identical(some(occupant), (old self).occupant_of(voice.id))
@@ -239,17 +241,24 @@ pub fn Table.each(edit self, play: fn(Voice, S, edit State)) {
     slot = @wiring.order[at]
     if @roster.is_vacant(slot) { continue }
     voice = @voice_in(slot)
-    play_unit(voice, edit occupant_in(edit @occupants, slot), play)
+    shares = Shares.new(slot, @roster, @moves, @wiring)
+    play_unit(voice, edit occupant_in(edit @occupants, slot), shares, play)
   }
 }
 
-// A claim can't name the calls of a closure, so `each` makes them through this.
+// The same, for a caller that never moves a unit, or isn't making sound.
+pub fn Table.each(edit self, play: fn(Voice, S, edit State)) {
+  @each_with_shares((voice, _, sound, edit state) => play(voice, sound, edit state))
+}
+
+// A claim can't name the calls of a closure, so they're made through this.
 fn play_unit<S: Sound, State: Owned>(
   voice: Voice,
   edit occupant: Occupant<S, State>,
-  play: fn(Voice, S, edit State),
+  shares: Shares,
+  play: fn(Voice, Shares, S, edit State),
 ) {
-  play(voice, occupant.sound, edit occupant.state)
+  play(voice, shares, occupant.sound, edit occupant.state)
 }
 
 // Call this after each audio block. It moves the fades on, and removes the units that have gone
@@ -307,11 +316,6 @@ fn occupant_in<S: Sound, State: Owned>(
 fn Table.voice_in(self, slot: Slot) -> Voice {
   unit = @roster.units[slot]
   Voice.new(unit.node.id, @wiring.buses[slot], unit.fade, block_start: @roster.now)
-}
-
-fn Table.shares_in(self, slot: Slot) -> Shares {
-  own = Share.new(@moves.place_of(@roster, slot), @moves.placing(slot).share, @roster.now)
-  Shares.new(own, @moves.departures_of(slot))
 }
 
 // The claims are written in terms of these definitions, which are never compiled.

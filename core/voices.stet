@@ -5,7 +5,8 @@ import ./paths { UnitId }
 import ./wiring { Buses }
 
 // The unit reads what its children made from the bus `input`, and adds its own sound to the bus
-// `output`. A voice is only good until the table's next `advance` or `apply`.
+// `output`, or divides it among its shares if it may be moving. A voice is only good until the
+// table's next `advance` or `apply`.
 pub type Voice {
   pub readonly id: UnitId,
   pub readonly input: u32,

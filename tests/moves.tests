@@ -1,6 +1,8 @@
 // What a performer hears when the unit named "bass" is moved by its global name.
 
-import legato { Capacity, Frames, Loop, NoRoom, Patch, Sound, Table, UnitId, UnitPath, root }
+import legato {
+  Capacity, Frames, Loop, NoRoom, Patch, Sound, Table, UnitId, UnitPath, master_bus, root,
+}
 
 type Kind = riff | drone | filter | echo
 
@@ -236,3 +238,51 @@ test "an edit that's a loop and doesn't fit is refused for room" {
 
 expect "{Loop { unit: bass, position: 1 }}"
   == "the edit would send sound round in a loop, through unit 2 of the patch"
+
+// Plays one frame, in which only the child makes a sound, of 1, and the gains are left out. Returns
+// what each unit heard, and what reached the top.
+fn Stage.listen(edit self) -> (Map<UnitId, F32>, F32) {
+  var buses = List.filled(@units.bus_count(), F32(0)), heard = Map<UnitId, F32>()
+  @units.each_with_shares((voice, shares, _, _) => {
+    heard[voice.id] = buses[voice.input]
+    sample = if voice.id == child { 1.0 } else { buses[voice.input] }
+    for share in shares { buses[share.output] += sample * share.level(0) }
+  })
+
+  (heard, buses[master_bus])
+}
+
+fn is_near(a: F32, b: F32) -> Bool { (a - b).abs() < 1e-6 }
+
+test "a filter hears its share of a unit that's moving in or out" {
+  var stage = full_bass()
+  stage.play(wrap(), 1200)
+  (heard, mix) = stage.listen()
+  expect is_near(heard[space], 0.25) and is_near(mix, 1.0)
+
+  stage.play(bare(), 2400)
+  (heard_later, mix_later) = stage.listen()
+  expect is_near(heard_later[space], 0.125) and is_near(mix_later, 1.0)
+}
+
+test "a share is lost where nothing plays, until something starts there" {
+  var stage = full_bass(capacity: 4), with_echo = bare()
+  _ = with_echo.add(:echo, name: "space")
+  stage.play(wrap(), 4800)
+  stage.play(Patch.new(), 2400)
+  stage.play(bare(), 2400)
+  if each(false, true) { stage.play(bare(), 0) }
+  expect is_near(stage.listen().1, 0.5)
+
+  stage.play(with_echo, 0)
+  (heard, mix) = stage.listen()
+  expect is_near(heard[top("space", :echo)], 0.5) and is_near(mix, 1.0)
+}
+
+test "after a change of kind and place, both units hear the child" {
+  var stage = full_bass()
+  stage.play(wrap(source: :drone), 2400)
+  (heard, mix) = stage.listen()
+  expect heard[bass] == 1.0 and heard[top("bass", :drone)] == 1.0
+  expect heard[space] == 1.0 and mix == 2.0
+}
