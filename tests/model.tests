@@ -1,7 +1,7 @@
 // Compares the table with a plain version that's written from the spec. That one spells out its
 // paths, searches a list, and moves each fade a frame at a time.
 
-import legato { Frames, NoRoom, Patch, Sound, Table, UnitId, Voice, master_bus }
+import legato { Frames, Loop, NoRoom, Patch, Share, Sound, Table, UnitId, Voice, master_bus }
 import random
 
 data Fades { fade_in: u16, fade_out: u16 } where fade_out > 0
@@ -19,8 +19,8 @@ data State { kind: Kind, born: Int, heard: Text = "" }
 // With so few names, one patch often has much in common with the last.
 type Name = a | b | c
 
-// `parent` picks one of the earlier lines, or the top.
-data Line { toy: Toy, name: Name?, parent: u8 }
+// `parent` picks one of the earlier lines, or the top. A line with no name is never global.
+data Line { toy: Toy, name: Name?, parent: u8, is_global: Bool = false }
 type BlockSize = Int where 0 <= it <= 6
 
 // A block's size is in ticks, so that long fades can be tried with long blocks.
@@ -29,15 +29,34 @@ type Step = evaluate(List<Line>) | play(BlockSize) | reclaim
 // The model only carries the id so that the test can ask the table about the same unit.
 data Declared { path: Text, parent: Text, toy: Toy, id: UnitId }
 
+data PlainShare { place: Text, level: F64, frames_left: Int }
+
+// It has a share for its parent, and one for each place that it's leaving.
 data PlainUnit {
   declared: Declared,
   state: State,
   is_leaving: Bool = false,
   gain: F64 = 0.0,
   frames_left: Int,
+  shares: List<PlainShare>,
 }
 
 fn is_same(a: Declared, b: Declared) -> Bool { a.path == b.path and a.toy.kind == b.toy.kind }
+
+fn plain_move(unit: PlainUnit, to: Str, fades: Fades) -> List<PlainShare> {
+  var shares = copy unit.shares
+  from = unit.declared.parent
+  if to == from { return shares }
+  if not shares.any(share => share.place == to) {
+    shares.push(PlainShare { place: to, level: 0.0, frames_left: 0 })
+  }
+
+  for edit share in shares {
+    if share.place == from or share.place == to { share.frames_left = fades.fade_out }
+  }
+
+  shares
+}
 
 fn plain_edit(units: [PlainUnit], patch: [Declared], step: Int, fades: Fades) -> List<PlainUnit> {
   var next = patch.map(declared => {
@@ -49,12 +68,14 @@ fn plain_edit(units: [PlainUnit], patch: [Declared], step: Int, fades: Fades) ->
     match units.first_where(unit => is_same(unit.declared, declared)) {
       none => {
         state = State { kind: declared.toy.kind, born: step }
-        PlainUnit { declared, state, frames_left: rise }
+        whole = PlainShare { place: declared.parent, level: 1.0, frames_left: 0 }
+        PlainUnit { declared, state, frames_left: rise, shares: [whole] }
       }
-      some(unit) if unit.is_leaving => {
-        PlainUnit { ..unit, declared, is_leaving: false, frames_left: rise }
+      some(unit) => {
+        shares = plain_move(unit, declared.parent, fades)
+        frames_left = if unit.is_leaving { rise } else { unit.frames_left }
+        PlainUnit { ..unit, declared, is_leaving: false, frames_left, shares }
       }
-      some(unit) => PlainUnit { ..unit, declared }
     }
   })
 
@@ -69,6 +90,24 @@ fn plain_edit(units: [PlainUnit], patch: [Declared], step: Int, fades: Fades) ->
   }
 
   next
+}
+
+fn plain_slots(units: [PlainUnit]) -> Int {
+  units.size + units.sum(unit => unit.shares.count(share => share.place != unit.declared.parent))
+}
+
+// Whether the unit's sound comes back to it.
+fn is_in_loop(unit: PlainUnit, units: [PlainUnit]) -> Bool {
+  var reached = unit.shares.map(share => share.place), at = 0
+  while at < reached.size {
+    for hearer in units.filter(other => other.declared.path == reached[at]) {
+      for share in hearer.shares { reached.push_unique(share.place) }
+    }
+
+    at += 1
+  }
+
+  reached.has(unit.declared.path)
 }
 
 // The unit's gain at each of the next frames, if no edit comes.
@@ -89,8 +128,20 @@ fn expect_voice(voice: Voice, unit: PlainUnit, frames: Frames) {
   }
 }
 
+fn plain_share_frame(edit shares: List<PlainShare>, parent: Str) {
+  for edit share in shares {
+    if share.frames_left == 0 { continue }
+    target = if share.place == parent { 1.0 } else { 0.0 }
+    share.level += (target - share.level) / F64(share.frames_left)
+    share.frames_left -= 1
+  }
+
+  shares.retain(share => share.place == parent or share.frames_left > 0)
+}
+
 fn plain_frame(edit units: List<PlainUnit>, edit removed: List<State>) {
   for edit unit in units {
+    plain_share_frame(edit unit.shares, unit.declared.parent)
     if unit.frames_left == 0 { continue }
     target = if unit.is_leaving { 0.0 } else { 1.0 }
     unit.gain += (target - unit.gain) / F64(unit.frames_left)
@@ -101,10 +152,20 @@ fn plain_frame(edit units: List<PlainUnit>, edit removed: List<State>) {
   units.retain(unit => not unit.is_leaving or unit.frames_left > 0)
 }
 
-// Each unit passes on what it hears, plus its knob.
+// Each unit passes on what it hears, plus its knob, to every place where it has a share.
 fn plain_input(units: [PlainUnit], path: Str) -> Int {
-  children = units.filter(unit => unit.declared.parent == path).map(unit => unit.declared)
-  children.sum(child => plain_input(units, child.path) + child.toy.knob)
+  units.sum(unit => {
+    if not unit.shares.any(share => share.place == path) { return 0 }
+    plain_input(units, unit.declared.path) + unit.declared.toy.knob
+  })
+}
+
+fn add_line(edit patch: Patch<Toy>, line: Line, inside: UnitId?) -> UnitId {
+  if line.is_global and line.name is some(name) {
+    return patch.add_global(line.toy, name.name, inside)
+  }
+
+  patch.add(line.toy, line.name?.name, inside)
 }
 
 fn declare(lines: [Line]) -> (Patch<Toy>, List<Declared>) {
@@ -114,13 +175,20 @@ fn declare(lines: [Line]) -> (Patch<Toy>, List<Declared>) {
     parent: Text = inside?.path else ""
     var position = 0
     while all.any(other => other.path == "{parent}/{position}") { position += 1 }
-    path = if line.name is some(name) { "{parent}/{name}" } else { "{parent}/{position}" }
+    path = match line.name {
+      none => "{parent}/{position}"
+      some(name) if line.is_global => "/{name}"
+      some(name) => "{parent}/{name}"
+    }
 
-    if all.any(other => other.path == path) {
-      expect patch.add(line.toy, line.name?.name, inside?.id) fails :duplicate_name(_)
+    if all.first_where(other => other.path == path) is some(other) {
+      if line.is_global or other.parent != parent {
+        expect add_line(edit patch, line, inside?.id) fails :global_name_clash(_)
+      } else {
+        expect add_line(edit patch, line, inside?.id) fails :duplicate_name(_)
+      }
     } else {
-      id = patch.add(line.toy, line.name?.name, inside?.id)
-      all.push(Declared { path, parent, toy: line.toy, id })
+      all.push(Declared { path, parent, toy: line.toy, id: add_line(edit patch, line, inside?.id) })
     }
   }
 
@@ -136,6 +204,7 @@ type Both {
   removed: List<State> = [],
   owed: Size = 0,
   paths: Map<UnitId, Text> = Map(),
+  loops: Int = 0,
 }
 
 fn Both.evaluate(edit self, lines: [Line], step: Int) {
@@ -143,36 +212,75 @@ fn Both.evaluate(edit self, lines: [Line], step: Int) {
   for unit in declared { @paths[unit.id] = unit.path }
   next = plain_edit(@plain, declared, step, @fades)
   capacity = @real.capacity()
-  if next.size <= capacity {
-    var starts = 0
-    @real.apply(patch, toy => {
-      starts += 1
-      State { kind: toy.kind, born: step }
-    })
-
-    expect starts == next.size - @plain.size
-    @owed = max(@owed - starts, 0)
-    @plain = next
-  } else {
-    later = plain_edit(@plain.filter(unit => not unit.is_leaving), declared, step, @fades)
+  needed = plain_slots(next)
+  if needed > capacity {
+    var waited = copy @plain, removed = List<State>()
+    for _ in 0..@fades.fade_out { plain_frame(edit waited, edit removed) }
+    fits_after_fades = plain_slots(plain_edit(waited, declared, step, @fades)) <= capacity
     @real.apply(patch, _ => panic("a refused edit started a unit")) catch NoRoom(refusal) {
-      expect refusal
-        == NoRoom { needed: next.size, capacity, fits_after_fades: later.size <= capacity }
+      expect refusal == NoRoom { needed, capacity, fits_after_fades }
       return
     }
 
     panic("an edit that doesn't fit was accepted")
   }
+
+  if next.any(unit => is_in_loop(unit, next)) {
+    @real.apply(patch, _ => panic("a refused edit started a unit")) catch Loop(refusal) {
+      expect declared[refusal.position].id == refusal.unit
+      expect is_in_loop(next[refusal.position], next)
+      @loops += 1
+      return
+    }
+
+    panic("an edit with a loop was accepted")
+  }
+
+  var starts = 0
+  @real.apply(patch, toy => {
+    starts += 1
+    State { kind: toy.kind, born: step }
+  })
+
+  expect starts == next.size - @plain.size
+  @owed = max(@owed - starts, 0)
+  @plain = next
+}
+
+// Each name or position in the model's path is one step of the real one.
+fn real_path(path: Str) -> legato.UnitPath {
+  var real = legato.root
+  for step in path.split('/') {
+    if step.is_empty() { continue }
+    real = if step.to_int() is some(position) { real.at(position) } else { real.named(step) }
+  }
+
+  real
+}
+
+fn expect_shares(shares: [Share], voice: Voice, unit: PlainUnit, frames: Frames) {
+  expect shares[0].place == real_path(unit.declared.parent) and shares[0].output == voice.output
+  expect shares.size == unit.shares.size
+  for plain in unit.shares {
+    share =
+      shares.first_where(real => real.place == real_path(plain.place)) else panic("it's missing")
+    var alone: List<PlainShare> = [plain]
+    for frame in 0..frames {
+      expect (F64(share.level(frame)) - (alone.first()?.level else 0.0)).abs() < 1e-6
+      plain_share_frame(edit alone, unit.declared.parent)
+    }
+  }
 }
 
 fn Both.play(edit self, frames: Frames) {
   var played = 0, buses = List.filled(@real.bus_count(), 0)
-  @real.each((voice, toy, edit state) => {
+  @real.each_with_shares((voice, shares, toy, edit state) => {
     unit = @plain.first_where(plain => plain.declared.id == voice.id) else panic("it isn't playing")
     expect_voice(voice, unit, frames)
+    expect_shares(shares.list(), voice, unit, frames)
     input = buses[voice.input]
     state.heard.add("{@paths.get(voice.id) else "a stranger"} {toy.kind} {toy.knob} {input}\n")
-    buses[voice.output] += input + toy.knob
+    for share in shares { buses[share.output] += input + toy.knob }
     played += 1
   })
 
@@ -209,10 +317,18 @@ fn Both.expect_agreement(self) {
     expect @real.get(unit.declared.id) == unit.state
     voice = @real.voice(unit.declared.id) else panic("a unit has no voice")
     expect_voice(voice, unit, frames: 8)
+    shares = @real.shares(unit.declared.id) else panic("a unit has no shares")
+    expect_shares(shares.list(), voice, unit, frames: 8)
   }
 }
 
-fn perform(capacity: u8, fades: Fades, steps: [Step], frames_per_tick: Frames = 1) {
+// Returns how many edits were refused as loops.
+fn perform(
+  capacity: u8,
+  fades: Fades,
+  steps: [Step],
+  frames_per_tick: Frames = 1,
+) -> ignorable Int {
   var both = Both { real: Table.new(capacity, fades.fade_in, fades.fade_out), fades }
   for number, step in steps {
     match step {
@@ -223,6 +339,8 @@ fn perform(capacity: u8, fades: Fades, steps: [Step], frames_per_tick: Frames = 
 
     both.expect_agreement()
   }
+
+  both.loops
 }
 
 test "the table agrees with the plain version" (capacity: u8, fades: Fades, steps: List<Step>) {
@@ -249,7 +367,7 @@ fn random_set(seed: u8, length: Int) -> List<Step> {
 // Generated lists are short, and seldom reuse a slot many times.
 test "they agree through a long set in a crowded table" {
   capacity: u8 = each(1, 3, 6, 10, 16, 40)
-  perform(capacity, Fades { fade_in: 3, fade_out: 5 }, random_set(capacity, 600))
+  expect perform(capacity, Fades { fade_in: 3, fade_out: 5 }, random_set(capacity, 600)) == 0
 }
 
 test "they agree whether fades are instant, equal, or longer one way than the other" {
@@ -260,4 +378,31 @@ test "they agree whether fades are instant, equal, or longer one way than the ot
 test "they agree at each frame of fades and blocks as long as real ones" {
   (fade_in, fade_out) = each((480, 4800), (4800, 480))
   perform(40, Fades { fade_in: u16(fade_in), fade_out: u16(fade_out) }, random_set(1, 100), 128)
+}
+
+// The names are global in two stretches out of three, so the table also goes back to having none.
+fn random_moves(seed: u8, length: Int) -> List<Step> {
+  var rng = random.new(seed), steps = random_set(seed, length)
+  for at, edit step in steps {
+    if edit step is :evaluate(lines) and at / 40 % 3 < 2 {
+      for edit line in lines { line.is_global = rng.below(4) > 0 }
+    }
+  }
+
+  steps
+}
+
+test "they agree through a long set of moves, in a crowded table or a roomy one" {
+  capacity: u8 = each(3, 6, 10, 16, 24, 60)
+  loops = perform(capacity, Fades { fade_in: 3, fade_out: 5 }, random_moves(capacity, 600))
+  expect capacity < 16 or loops > 0
+}
+
+test "they agree on moves whether fades are instant, equal, or longer one way than the other" {
+  fades = Fades { fade_in: each(0, 4, 11), fade_out: each(1, 4, 11) }
+  perform(30, fades, random_moves(u8(16 * fades.fade_in + fades.fade_out), 150))
+}
+
+test "they agree at each frame of moves as long as real ones" {
+  perform(60, Fades { fade_in: 480, fade_out: 4800 }, random_moves(1, 100), 128)
 }
