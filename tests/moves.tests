@@ -4,6 +4,8 @@ import legato {
   Capacity, Frames, Loop, NoRoom, Patch, Sound, Table, UnitId, UnitPath, master_bus, root,
 }
 
+import random
+
 type Kind = riff | drone | filter | echo
 
 Kind is Sound {
@@ -285,4 +287,82 @@ test "after a change of kind and place, both units hear the child" {
   (heard, mix) = stage.listen()
   expect heard[bass] == 1.0 and heard[top("bass", :drone)] == 1.0
   expect heard[space] == 1.0 and mix == 2.0
+}
+
+type Place = top | space | hall | room
+
+// An edit puts the bass in this place, or deletes everything, and then this many frames pass.
+data Edit { place: Place?, wait: Frames }
+
+fn bass_in(place: Place?) -> Patch<Kind> {
+  match place {
+    none => Patch.new()
+    some(:top) => bare()
+    some(effect) => wrap(effect.name)
+  }
+}
+
+// The bass's share of each place, at this frame of the coming block.
+fn Stage.levels(self, frame: Frames) -> List<F64>? {
+  shares = (try @units.shares(bass)).list()
+  Place.all.map(place => {
+    path = if place is :top { root } else { root.named(place.name) }
+    shares.sum(share => if share.place == path { F64(share.level(frame)) } else { 0.0 })
+  })
+}
+
+fn is_within(a: [F64], b: [F64], step: F64) -> Bool {
+  List.filled_by(a.size, at => (a[at] - b[at]).abs()).all(gap => gap < step + 1e-6)
+}
+
+fn expect_smooth_moves(length: Frames, edits: [Edit]) {
+  var stage = Stage { units: Table.new(capacity: 8, fade_in: 0, fade_out: length) }
+  for Edit { place, wait } in edits {
+    before = stage.levels(0)
+    _ = stage.apply(bass_in(place))
+    after = stage.levels(0) else continue
+    expect is_within(before else after, after, 0.0)
+    for part in 0..16 {
+      frame = length * part / 16
+      levels = stage.levels(frame) else panic("the bass is still there")
+      expect levels.all(level => level >= 0.0) and levels.sum() < 1.00001
+      expect is_within(levels, stage.levels(frame + 1) else levels, 1.0 / F64(length))
+    }
+
+    due = stage.levels(wait) else panic("the bass is still there")
+    stage.units.advance(wait)
+    expect is_within(due, stage.levels(0) else due, 0.0)
+  }
+}
+
+test "shares never jump, or add up to more than 1" (length: Frames, edits: List<Edit>) {
+  expect_smooth_moves(max(length, 1), edits)
+}
+
+// Generated waits seldom fall inside a fade many times in a row.
+test "nor do they through a long run of quick moves, deletions and undos" {
+  length = each(1, 7, 4800, 0xffff_ffff)
+  var rng = random.new(1)
+  waits = each(2, length / 8 + 1, length + 1)
+  edits =
+    List.filled_by(500, _ => Edit { place: Place.all.get(rng.below(5)), wait: rng.below(waits) })
+  expect_smooth_moves(length, edits)
+}
+
+test "a move's shares add up to 1, however often it's undone and redone" (
+  fade_out: Frames,
+  waits: List<Frames>,
+) {
+  length = max(fade_out, 1)
+  var stage = Stage { units: Table.new(capacity: 4, fade_in: 0, fade_out: length) }
+  _ = stage.apply(bare())
+  for number, wait in waits {
+    _ = stage.apply(if number % 2 == 0 { wrap() } else { bare() })
+    for part in 0..=16 {
+      expect stage.levels(length * part / 16) is some(levels)
+        and (levels.sum() - 1.0).abs() < 0.00001
+    }
+
+    stage.units.advance(wait % (length + 1))
+  }
 }
