@@ -85,10 +85,16 @@ pub fn Synth.next_block(edit self) -> Block {
   claim never frees
 
   for edit bus in @buses[..@units.bus_count()] { bus.fill(0.0) }
-  @units.each((voice, unit, edit state) => {
+  @units.each_with_shares((voice, shares, unit, edit state) => {
+    var made = [F32(0); block_size]
     for frame in 0..block_size {
-      sample = next_sample(unit, edit state, @buses[voice.input][frame])
-      @buses[voice.output][frame] += sample * voice.gain(frame)
+      made[frame] = next_sample(unit, edit state, @buses[voice.input][frame])
+    }
+
+    for share in shares {
+      for frame in 0..block_size {
+        @buses[share.output][frame] += made[frame] * voice.gain(frame) * share.level(frame)
+      }
     }
   })
 

@@ -205,3 +205,43 @@ test "an echo that starts on a sound records all of it after 2,400 frames" {
   heard = List.filled_by(6000, _ => next_sample(echo(3000, 0.5), edit state, 1.0))
   expect heard[3000] < 1.001 and heard[5400..].all(sample => sample == 1.5)
 }
+
+// The source is named "bass", and is inside these effects, from the outermost in.
+fn bass_in(effects: [Unit], source: Unit) -> Patch<Unit> {
+  var patch = Patch<Unit>.new(), inside: legato.UnitId? = none
+  for effect in effects { inside = patch.add(effect, name: "space", inside) }
+  _ = patch.add_global(source, "bass", inside)
+  patch
+}
+
+test "a riff that's moved into an open filter goes on as if it hadn't been" {
+  bass = riff([45, 52, 48, 55], 6000)
+  var edited = playing(bass_in([], bass)), untouched = playing(bass_in([], bass))
+  expect edited.listen(117) == untouched.listen(117)
+  edited.evaluate(bass_in([filter(F64.infinity())], bass))
+  (heard, expected) = (edited.listen(400), untouched.listen(400))
+  for at in 12_000..heard.size { expect (heard[at] - expected[at]).abs() <= 0.00001 }
+}
+
+test "a drone neither clicks nor drops out as a filter is put around it and taken away" {
+  drone: Unit = :drone(Drone { pitch: 45 })
+  var synth = playing(bass_in([], drone))
+  before = synth.listen(149)
+  synth.evaluate(bass_in([filter(F64.infinity())], drone))
+  var heard = synth.listen(200)
+  synth.evaluate(bass_in([], drone))
+  heard.append(synth.listen(200))
+  expect largest_step(before + heard) <= 0.016
+  for at in 0..=heard.size - 440 { expect heard[at..at + 440].any(sample => sample > 0.1) }
+}
+
+test "no run of moves makes a click, however they're timed" {
+  var rng = random.new(each(0..8)), synth = Synth.new(32), heard = List<F32>()
+  source = random_source(edit rng)
+  for _ in 0..60 {
+    synth.evaluate(bass_in(List.filled_by(rng.below(3), _ => random_effect(edit rng)), source))
+    heard.append(synth.listen(rng.below([3, 20, 200][rng.below(3)])))
+  }
+
+  expect largest_step(heard) <= 0.016 and heard.any(sample => sample > 0.1)
+}
