@@ -11,11 +11,16 @@ Counter is Sound {
 
 data Evaluation { patch: Patch<Counter>, ids: List<UnitId> }
 
-// Named groups of eight units, numbered from `first`.
-fn evaluate(size: Int, first: Int) -> Evaluation {
+// Named groups of eight units, numbered from `first`. They're at the top, or all in the first one.
+fn evaluate(size: Int, first: Int, is_nested: Bool = false) -> Evaluation {
   var patch = Patch<Counter>.new(), ids = List<UnitId>()
   for number in first..first + size / 8 {
-    group = patch.add(Counter { step: 1 }, name: "group {number}")
+    group = if is_nested {
+      patch.add_global(Counter { step: 1 }, "group {number}", inside: ids.first())
+    } else {
+      patch.add(Counter { step: 1 }, name: "group {number}")
+    }
+
     ids.push(group)
     for step in 1..8 { ids.push(patch.add(Counter { step }, inside: group)) }
   }
@@ -25,7 +30,9 @@ fn evaluate(size: Int, first: Int) -> Evaluation {
 
 fn time_patches_of(size: Int) -> timing.Report {
   [one, other] = [evaluate(size, 0), evaluate(size, size)]
+  nested = evaluate(size, 0, is_nested: true)
   var units = Table<Counter, Int>.new(2 * size, fade_in: 128, fade_out: 128)
+  var movers = Table<Counter, Int>.new(2 * size, fade_in: 128, fade_out: 128)
   frames = timing.inputs([128])
 
   timing.run((edit bench) => {
@@ -56,6 +63,14 @@ fn time_patches_of(size: Int) -> timing.Report {
     bench.time("advance", frames, block => {
       units.advance(block)
       units.size()
+    })
+
+    bench.time("move every group, twice", frames, block => {
+      movers.apply(nested.patch, _ => 0)
+      movers.advance(block)
+      movers.apply(one.patch, _ => 0)
+      movers.advance(block)
+      movers.size()
     })
   })
 }

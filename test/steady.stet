@@ -23,6 +23,22 @@ fn hums(size: Int) -> Patch<Hum> {
   patch
 }
 
+// Half of the slots are for places that are being left, for longer than the timing lasts.
+fn moving_hums(size: Int) -> Table<Hum, Int> {
+  var units = Table<Hum, Int>.new(size, fade_in: 0, fade_out: 0xffff_ffff)
+  for is_inside in [false, true] {
+    var patch = Patch<Hum>.new()
+    space = patch.add(Hum {})
+    for number in 1..size / 2 {
+      _ = patch.add_global(Hum {}, "{number - 1}", inside: if is_inside { space } else { none })
+    }
+
+    units.apply(patch, _ => 0)
+  }
+
+  units
+}
+
 // Half of the units are playing, and the others take longer to fade than the timing lasts.
 fn time_calls(size: Int) -> timing.Report {
   var units = Table<Hum, Int>.new(size, fade_in: 0, fade_out: 0xffff_ffff)
@@ -35,6 +51,8 @@ fn time_calls(size: Int) -> timing.Report {
   }))
 
   frames = timing.inputs([1])
+  var movers = moving_hums(size)
+  moving = timing.inputs([UnitId { path: legato.root.named("0"), kind: 0 }])
 
   timing.run(timing.Options { time_per_case: 50ms, rounds: 25 }, (edit bench) => {
     bench.time("get", ids, id => units.get(id) is none)
@@ -43,6 +61,12 @@ fn time_calls(size: Int) -> timing.Report {
     bench.time("advance", frames, block => {
       units.advance(block)
       units.size()
+    })
+
+    bench.time("shares", moving, id => movers.shares(id)?.count())
+    bench.time("advance among moves", frames, block => {
+      movers.advance(block)
+      movers.size()
     })
   })
 }
