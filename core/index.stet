@@ -66,7 +66,11 @@ internal fn SlotIndex.first_position(self, path: UnitPath, id_in: fn(Slot) -> Un
 }
 
 // The indexed slots, in the order that `first_position` counts them.
-internal fn SlotIndex.slots(self) -> [Slot] { @entries[..@starts[@bucket_count]] }
+internal fn SlotIndex.slots(self) -> [Slot] {
+  claim result == @listed()
+
+  @entries[..@starts[@bucket_count]]
+}
 
 // Replaces all the entries with these slots, whose ids must all differ.
 internal fn SlotIndex.rebuild(edit self, slots: [Slot], id_in: fn(Slot) -> UnitId) {
@@ -116,6 +120,10 @@ internal spec fn SlotIndex.holds(self, slots: [Slot], id_in: fn(Slot) -> UnitId)
 
 internal spec fn SlotIndex.is_empty(self) -> Bool {
   @has_sound_bounds() and every bucket in 0..@bucket_count { @run(bucket).size == 0 }
+}
+
+internal spec fn SlotIndex.listed(self) -> [Slot] {
+  @entries.first_items(@starts.get(@bucket_count) else 0)
 }
 
 spec fn SlotIndex.has_sound_bounds(self) -> Bool {

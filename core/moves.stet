@@ -4,7 +4,7 @@
 import ./fades { Fade }
 import ./index { Capacity, Slot }
 import ./patches { Hosts, Node }
-import ./paths { UnitPath, root }
+import ./paths { UnitId, UnitPath, root }
 import ./roster { ExtraSlots, Roster }
 
 // A place that a unit has moved away from, and its falling share there.
@@ -23,10 +23,14 @@ internal type Moves {
   // that a set with no global names doesn't pay for them.
   internal readonly is_idle: Bool = true,
 }
+  claim @departures.size == @next_departures.size
+  claim every placing in @placings { placing.first <= placing.end <= @departures.size }
 
 fn settled_in(host: UnitPath) -> Placing { Placing { host, share: fades.fade_in(1.0, 0, 0) } }
 
 internal fn Moves.new(capacity: Capacity) -> Moves {
+  claim result.is_idle
+
   unused = Departure { place: root, share: fades.fade_out(0.0, -1, 1) }
   Moves {
     placings: List.filled(capacity, settled_in(root)),
@@ -55,6 +59,11 @@ internal fn Moves.stays_idle(self, hosts: Hosts) -> Bool { @is_idle and hosts.is
 
 // How many places would be being left after an edit, since each takes a slot.
 internal fn Moves.slots_needed(self, roster: Roster, nodes: [Node], hosts: Hosts) -> ExtraSlots {
+  proved require roster.is_searchable()
+  claim result.now
+    == @fall_count(roster)
+      + nodes.count(node => @needs_slot(roster, node.id, host_in(hosts, node.id)))
+
   if @stays_idle(hosts) { return ExtraSlots { now: 0, after_fades: 0 } }
 
   var now = roster.ranking[..roster.size].sum(slot => {
@@ -62,7 +71,11 @@ internal fn Moves.slots_needed(self, roster: Roster, nodes: [Node], hosts: Hosts
   })
 
   var after_fades = 0
-  for node in nodes {
+  for at, node in nodes {
+    invariant now
+      == @fall_count(roster)
+        + nodes[..at].count(other => @needs_slot(roster, other.id, host_in(hosts, other.id)))
+
     slot = roster.find(node.id) else continue
     host = hosts.get(node.id.path) else root
     if host == @placing(slot).host { continue }
@@ -85,10 +98,36 @@ fn Moves.is_leaving(self, slot: Slot, place: UnitPath, now: Int) -> Bool {
 
 // Moves the units of the patch that the roster has just admitted to these hosts.
 internal fn Moves.follow(edit self, roster: Roster, hosts: Hosts) {
+  spec earlier = old self
+
+  proved require roster.is_valid()
+  claim if earlier.is_idle and hosts.is_empty() { @is_idle }
+  claim every slot in roster.in_use() {
+    @host_of(slot) == earlier.next_host(slot, roster, hosts)
+      and identical(@kept_falls(slot), earlier.next_falls(slot, roster, hosts))
+  }
+
   if @stays_idle(hosts) { return }
 
   var end: u32 = 0, has_hosts = false
-  for slot in roster.ranking[..roster.size] {
+  for rank, slot in roster.ranking[..roster.size] {
+    invariant @is_idle == earlier.is_idle and identical(@departures, earlier.departures)
+    invariant end <= @next_departures.size and @placings.size == earlier.placings.size
+    invariant every later in roster.ranking[rank..] {
+      identical(@placings.get(later), earlier.placings.get(later))
+    }
+
+    invariant every done in roster.ranking[..rank] {
+      @placings.get(done) is some(placing)
+        and placing.end <= end
+        and placing.host == earlier.next_host(done, roster, hosts)
+        and (has_hosts or placing.host == root)
+        and identical(
+          @next_departures[placing.first..placing.end],
+          earlier.next_falls(done, roster, hosts),
+        )
+    }
+
     unit = roster.units[slot]
     declared = hosts.get(unit.node.id.path) else root
     before = if unit.fate is :started { settled_in(declared) } else { @placing(slot) }
@@ -116,6 +155,9 @@ fn move(
   roster: Roster,
   edit leaving: [Departure],
 ) -> (Fade, u32) {
+  claim result.1 <= leaving.size
+  claim identical(leaving[..result.1], falls_after(before, departures, host, roster))
+
   (now, length) = (roster.now, roster.fade_out)
   var share = before.share, count: u32 = 0
   if host != before.host {
@@ -125,7 +167,10 @@ fn move(
     share = fades.fade_in(0.0, now, length)
   }
 
-  for departure in departures {
+  for at, departure in departures {
+    invariant count <= leaving.size
+    invariant identical(leaving[..count], falls_after(before, departures[..at], host, roster))
+
     if departure.share.has_died_away(now) { continue }
     if departure.place == host {
       share = fades.fade_in(departure.share.gain(now), now, length)
@@ -136,4 +181,68 @@ fn move(
   }
 
   (share, count)
+}
+
+// The claims are written in terms of these definitions, which are never compiled.
+
+internal spec fn host_in(hosts: Hosts, id: UnitId) -> UnitPath { hosts.get(id.path) else root }
+
+spec fn Moves.placing_of(self, slot: Slot) -> Placing {
+  if not @is_idle and @placings.get(slot) is some(placing) { placing } else { settled_in(root) }
+}
+
+internal spec fn Moves.host_of(self, slot: Slot) -> UnitPath { @placing_of(slot).host }
+
+// The departures that a unit had just after the last edit.
+internal spec fn Moves.kept_falls(self, slot: Slot) -> [Departure] {
+  @departures[@placing_of(slot).first..@placing_of(slot).end]
+}
+
+// Whether the unit's share of this place is still falling.
+internal spec fn Moves.is_falling(self, slot: Slot, place: UnitPath, now: Int) -> Bool {
+  any fall in @kept_falls(slot) { fall.place == place and not fall.share.has_died_away(now) }
+}
+
+internal spec fn Moves.fall_count(self, roster: Roster) -> Int {
+  roster.in_use()
+    .sum(slot => @kept_falls(slot).count(fall => not fall.share.has_died_away(roster.now)))
+}
+
+// Whether this unit is here, and has no share yet in this host.
+internal spec fn Moves.needs_slot(self, roster: Roster, id: UnitId, host: UnitPath) -> Bool {
+  roster.slot_of(id) is some(slot)
+    and @host_of(slot) != host
+    and not @is_falling(slot, host, roster.now)
+}
+
+// Whether a unit with this path has a share of this place.
+internal spec fn Moves.feeds(self, roster: Roster, path: UnitPath, place: UnitPath) -> Bool {
+  any slot in roster.in_use() {
+    roster.units.get(slot) is some(unit)
+      and unit.node.id.path == path
+      and (place == (if @host_of(slot) == root { unit.node.parent } else { @host_of(slot) })
+        or @is_falling(slot, place, roster.now))
+  }
+}
+
+internal spec fn Moves.next_host(self, slot: Slot, roster: Roster, hosts: Hosts) -> UnitPath {
+  unit = roster.units.get(slot) else return root
+  if unit.fate is :vanished { @host_of(slot) } else { host_in(hosts, unit.node.id) }
+}
+
+internal spec fn Moves.next_falls(self, slot: Slot, roster: Roster, hosts: Hosts) -> [Departure] {
+  if roster.units.get(slot)?.fate == :started { return [] }
+  falls_after(@placing_of(slot), @kept_falls(slot), @next_host(slot, roster, hosts), roster)
+}
+
+spec fn falls_after(
+  before: Placing,
+  falls: [Departure],
+  host: UnitPath,
+  roster: Roster,
+) -> [Departure] {
+  lasting = falls.filter(fall => not fall.share.has_died_away(roster.now) and fall.place != host)
+  if host == before.host { return lasting }
+  share = fades.fade_out(before.share.gain(roster.now), roster.now, roster.fade_out)
+  [Departure { place: before.host, share }] + lasting
 }

@@ -37,6 +37,9 @@ pub type Patch<S: Sound> {
   claim @branches.get(root)?.kind is none
   claim every node in @nodes { @branches.get(node.id.path)?.kind == node.id.kind }
 
+  // Only the patch's own paths have hosts.
+  claim every path: UnitPath { not @hosts.has(path) or @branches.has(path) }
+
 pub type PatchError = duplicate_name(Text) | unknown_parent | global_name_clash(Text)
 
 PatchError is Shown {
@@ -51,6 +54,7 @@ PatchError is Shown {
 
 pub fn Patch.new() -> Patch<S> {
   claim result.nodes.size == 0 and every path: UnitPath { result.unnamed_in(path) == 0 }
+  claim result.hosts.is_empty()
 
   top = Branch { kind: none, child_depth: 0 }
   Patch { nodes: [], sounds: [], branches: Map.of_pairs([(root, top)]), hosts: Map() }
@@ -80,6 +84,8 @@ pub fn Patch.add(edit self, take sound: S, name: Str? = none, inside: UnitId? = 
       @unnamed_in(path) == (old self).unnamed_in(path) + Int(name is none and path == above)
     }
   }
+
+  claim identical(@hosts, old @hosts)
 
   // It's refused exactly when its parent isn't a unit of this patch, or its name's path is taken.
   claim fails
@@ -124,6 +130,13 @@ pub fn Patch.add_global(edit self, take sound: S, name: Str, inside: UnitId? = n
     identical(self, old self)
   }
 
+  // It stands where it's declared, and no other unit is disturbed.
+  claim if succeeds {
+    every path: UnitPath {
+      @hosts.get(path) == if path == result.path { inside?.path } else { (old @hosts).get(path) }
+    }
+  }
+
   // It takes no position.
   claim every path: UnitPath { @unnamed_in(path) == (old self).unnamed_in(path) }
 
@@ -148,6 +161,8 @@ internal fn Patch.place_of(self, node: Node) -> UnitPath {
 
 // Where the unit with this path is among the nodes. The root's branch comes before theirs.
 internal fn Patch.position_of(self, path: UnitPath) -> Size? {
+  claim if result is some(position) { @path_at(position) == path }
+
   Size.of((try @branches.position(path)) - 1)
 }
 
@@ -163,4 +178,15 @@ spec fn Patch.has_path(self, path: UnitPath) -> Bool {
 
 pub spec fn Patch.unnamed_in(self, parent: UnitPath) -> Size {
   @branches.get(parent)?.unnamed_children else 0
+}
+
+internal spec fn Patch.path_at(self, position: Int) -> UnitPath? {
+  @branches.entry_list().get(position + 1)?.key
+}
+
+// Whether the patch declares a unit with this path in this place.
+pub spec fn Patch.feeds(self, path: UnitPath, place: UnitPath) -> Bool {
+  any node in @nodes {
+    node.id.path == path and (@hosts.get(path) else node.parent) == place
+  }
 }

@@ -91,6 +91,8 @@ internal fn Roster.path_number(self, path: UnitPath) -> u32 {
 
 // The number of a path that was on the roster at the last edit, and none for any other.
 internal fn Roster.find_path(self, path: UnitPath) -> u32? {
+  claim if result is some(number) { @path_at(number) == path }
+
   number = @path_number(path)
   if @id_in(try @index.slots().get(number)).path == path { number } else { none }
 }

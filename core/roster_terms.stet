@@ -27,6 +27,13 @@ internal spec fn Roster.has_other_kind(self, id: UnitId) -> Bool {
   }
 }
 
+// The path that has this number.
+internal spec fn Roster.path_at(self, number: Int) -> UnitPath? {
+  @units.get(try @index.listed().get(number))?.node.id.path
+}
+
+internal spec fn Roster.path_count(self) -> Int { @index.listed().size }
+
 // What `find` should answer, without an index.
 internal spec fn Roster.slot_of(self, id: UnitId) -> Slot? {
   slot_among(@in_use(), @indexed_ids, id)
@@ -49,7 +56,7 @@ internal spec fn Roster.is_valid(self) -> Bool {
 }
 
 // The vacant slots are ranked last, and the index is up to date.
-spec fn Roster.is_searchable(self) -> Bool {
+internal spec fn Roster.is_searchable(self) -> Bool {
   @has_each_slot_once()
     and @size <= @indexed_size <= @ranking.size
     and (every rank, slot in @ranking { @units[slot].fade.has_died_away(@now) == (rank >= @size) })

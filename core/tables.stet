@@ -6,7 +6,7 @@ import ./index { Capacity, Slot }
 import ./loops { Loop, find_loop }
 import ./moves { Moves }
 import ./patches { Patch, Sound }
-import ./paths { UnitId }
+import ./paths { UnitId, UnitPath }
 import ./roster { NoRoom, Roster }
 import ./shares { Shares }
 import ./voices { Voice }
@@ -29,6 +29,7 @@ pub type Table<S: Sound, State: Owned> {
   occupied: Size = 0,
 }
   claim @roster.is_valid() and @wiring.lists_units_of(@roster)
+  claim @graph.is_empty()
   claim @roster.size <= @occupied <= @occupants.size and @occupants.size == @roster.units.size
 
   claim every pub method except [get] {
@@ -50,7 +51,7 @@ pub fn Table.new(capacity: Capacity, fade_in: Frames, fade_out: Frames) -> Table
   require fade_out > 0
   claim result.capacity() == capacity and result.fade_length() == fade_out
   claim result.fade_in_length() == fade_in
-  claim result.size() == 0 and every id: UnitId { not result.has(id) }
+  claim result.is_tree() and result.size() == 0 and every id: UnitId { not result.has(id) }
 
   Table {
     roster: Roster.new(capacity, fade_in, fade_out),
@@ -79,10 +80,22 @@ pub fn Table.bus_count(self) -> Size { @wiring.bus_count }
 pub fn Table.apply(edit self, patch: Patch<S>, start: fn(S) -> State) fails NoRoom | Loop {
   spec before = old self
   spec units = before.size() + patch.nodes.count(node => not before.has(node.id))
-  spec needed = units + before.moves.slots_needed(before.roster, patch.nodes, patch.hosts).now
+  spec needed = units
+    + before.places_being_left()
+    + patch.nodes.count(node => before.needs_slot(node.id, moves.host_in(patch.hosts, node.id)))
 
   // There's no room only if the units, the fading ones and the places being left don't all fit.
   claim (fails NoRoom) == (needed > before.capacity())
+
+  // The only other refusal is for a real loop through the unit that it names.
+  claim if fails Loop(found) {
+    patch.has(found.unit) and loops.is_on_loop(found.unit.path, before.roster, before.moves, patch)
+  }
+
+  // Without global names, only units take slots, and there's never a loop.
+  claim if before.is_tree() and patch.hosts.is_empty() {
+    @is_tree() and fails == (units > before.capacity())
+  }
 
   // An edit is refused whole.
   claim if fails { identical(self, before) } else { @size() == units }
@@ -343,3 +356,14 @@ pub spec fn Table.has_other_kind(self, id: UnitId) -> Bool { @roster.has_other_k
 
 pub spec fn Table.fade_length(self) -> Int { @roster.fade_out }
 pub spec fn Table.fade_in_length(self) -> Int { @roster.fade_in }
+
+// Whether the last edit left no unit inside another by a global name, and none leaving a place.
+pub spec fn Table.is_tree(self) -> Bool { @moves.is_idle }
+
+// Each unit is counted once for each place where its share is still falling.
+pub spec fn Table.places_being_left(self) -> Int { @moves.fall_count(@roster) }
+
+// Whether this unit would move to a place where it has no share yet. The root stands for the top.
+spec fn Table.needs_slot(self, id: UnitId, host: UnitPath) -> Bool {
+  @moves.needs_slot(@roster, id, host)
+}

@@ -43,8 +43,8 @@ internal fn Wiring.new(capacity: Capacity) -> Wiring {
 // No unit outlasts the last one at its parent's path. So every parent has a bus, and every depth is
 // less than the number of units. The graph is only borrowed to work in, and is left empty.
 internal fn Wiring.rebuild(edit self, roster: Roster, moves: Moves, edit graph: Graph) {
-  proved require roster.is_valid()
-  claim @lists_units_of(roster)
+  proved require roster.is_valid() and graph.is_empty()
+  claim @lists_units_of(roster) and graph.is_empty()
 
   slots = roster.ranking[..roster.size]
   @size = slots.size
@@ -56,7 +56,12 @@ internal fn Wiring.rebuild(edit self, roster: Roster, moves: Moves, edit graph: 
   }
 
   if not moves.is_idle {
-    for slot in slots { @connect(slot, roster, moves, edit graph) }
+    for slot in slots {
+      invariant graph.is_unsearched()
+
+      @connect(slot, roster, moves, edit graph)
+    }
+
     if graph.search() is not none { panic("an edit with a loop is refused") }
   }
 
@@ -70,6 +75,8 @@ internal fn Wiring.rebuild(edit self, roster: Roster, moves: Moves, edit graph: 
 
 // Gives each of a unit's shares the bus of its place, and links the unit's input to those buses.
 fn Wiring.connect(edit self, slot: Slot, roster: Roster, moves: Moves, edit graph: Graph) {
+  claim if (old graph).is_unsearched() { graph.is_unsearched() }
+
   placing = moves.placing(slot)
   if placing.host != root { @buses[slot].output = @bus_for(placing.host, roster) }
   Buses { input, output } = @buses[slot]
