@@ -3,7 +3,7 @@
 
 import ./core/fades
 import ./core/roster
-import ./legato { Capacity, Frames, Occupant, Patch, Sound, Table, UnitId }
+import ./legato { Capacity, Frames, NoRoom, Occupant, Patch, Sound, Table, UnitId }
 
 pub data Tone { kind: Int, hz: Int }
 
@@ -58,6 +58,9 @@ pub fn edit_with_plain_state(edit units: Table<Tone, Int>, patch: Patch<Tone>) {
 
   units.apply(patch, _ => 0)
   units.each((_, tone, edit state) => state = tone.hz)
+  units.each_with_shares((_, shares, _, edit state) => {
+    for share in shares { state = share.output }
+  })
 }
 
 pub fn edit_with_tapes(edit units: Tapes, patch: Patch<Tone>) {
@@ -104,6 +107,52 @@ pub fn reorder(
   units.apply(second, _ => [2])
 
   // So the edit keeps their states.
+  prove identical(before.0, units.state_of(parent)) and identical(before.1, units.state_of(child))
+  before.0 is not none
+    and units.get(moved_parent) == before.0
+    and before.1 is not none
+    and units.get(moved_child) == before.1
+}
+
+// Declares a unit with a global name, in any place, and a first unnamed unit inside it.
+fn declare_mover(
+  edit patch: Patch<Tone>,
+  name: Str,
+  inside: UnitId?,
+  outer: Tone,
+  inner: Tone,
+) -> (UnitId, UnitId) {
+  claim if succeeds {
+    path = legato.root.named(name)
+    result == (UnitId { path, kind: outer.kind }, UnitId { path: path.at(0), kind: inner.kind })
+      and patch.has(result.0)
+      and patch.has(result.1)
+  }
+
+  parent = patch.add_global(outer, name, inside)
+  (parent, patch.add(inner, inside: parent))
+}
+
+pub fn move(
+  edit units: Tapes,
+  take first: Patch<Tone>,
+  take second: Patch<Tone>,
+  name: Str,
+  places: (UnitId?, UnitId?),
+  outer: Tone,
+  inner: Tone,
+) -> Bool {
+  // Wherever two patches put a unit with a global name, neither it nor its child restarts.
+  claim if succeeds { result }
+
+  (parent, child) = declare_mover(edit first, name, places.0, outer, inner)
+  (moved_parent, moved_child) = declare_mover(edit second, name, places.1, outer, inner)
+  units.apply(first, _ => [1])
+  before = (copy units.get(parent), copy units.get(child))
+  prove before.0 is not none and identical(before.0, units.state_of(parent))
+  prove before.1 is not none and identical(before.1, units.state_of(child))
+
+  units.apply(second, _ => [2])
   prove identical(before.0, units.state_of(parent)) and identical(before.1, units.state_of(child))
   before.0 is not none
     and units.get(moved_parent) == before.0
@@ -173,6 +222,28 @@ pub fn delete(edit units: Tapes, id: UnitId, patch: Patch<Tone>, later: [Step]) 
 
 spec fn frames_in(steps: [Step]) -> Int {
   steps.sum(step => if step is :advance(frames) { frames } else { 0 })
+}
+
+pub fn perform_trees(capacity: Capacity, fade_in: Frames, fade_out: Frames, steps: [Step]) {
+  require fade_out > 0
+  proved require every step in steps {
+    if step is :evaluate(patch) { patch.is_tree() }
+  }
+
+  // A set with no global names is never refused for a loop, which is all that this could fail with.
+  claim succeeds
+
+  var units = Tapes.new(capacity, fade_in, fade_out)
+  for step in steps {
+    invariant units.is_tree()
+
+    match step {
+      :evaluate(patch) => units.apply(patch, _ => []) catch NoRoom(_) {}
+      :play(_) => units.each((_, tone, edit tape) => tape.push(tone.hz))
+      :advance(frames) => units.advance(frames)
+      :reclaim => _ = units.reclaim()
+    }
+  }
 }
 
 pub fn perform_swaps(

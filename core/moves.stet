@@ -1,7 +1,7 @@
 // Keeps track of where each unit stands, and of the places that it's leaving. Like a gain, a share
 // is worked out from the time, so a fall that has ended needs no cleanup until the next edit.
 
-import ./fades { Fade }
+import ./fades { Fade, Frames }
 import ./index { Capacity, Slot }
 import ./patches { Hosts, Node }
 import ./paths { UnitId, UnitPath, root }
@@ -60,9 +60,7 @@ internal fn Moves.stays_idle(self, hosts: Hosts) -> Bool { @is_idle and hosts.is
 // How many places would be being left after an edit, since each takes a slot.
 internal fn Moves.slots_needed(self, roster: Roster, nodes: [Node], hosts: Hosts) -> ExtraSlots {
   proved require roster.is_searchable()
-  claim result.now
-    == @fall_count(roster)
-      + nodes.count(node => @needs_slot(roster, node.id, host_in(hosts, node.id)))
+  claim result.now == @slots_after(roster, nodes, hosts)
 
   if @stays_idle(hosts) { return ExtraSlots { now: 0, after_fades: 0 } }
 
@@ -102,9 +100,19 @@ internal fn Moves.follow(edit self, roster: Roster, hosts: Hosts) {
 
   proved require roster.is_valid()
   claim if earlier.is_idle and hosts.is_empty() { @is_idle }
+  claim every slot in roster.in_use() { @host_of(slot) == earlier.next_host(slot, roster, hosts) }
   claim every slot in roster.in_use() {
-    @host_of(slot) == earlier.next_host(slot, roster, hosts)
-      and identical(@kept_falls(slot), earlier.next_falls(slot, roster, hosts))
+    every place: UnitPath {
+      every left: Frames {
+        ends = roster.now + left
+        has_just_left = earlier.host_of(slot) == place and left == roster.fade_out
+        left == 0
+          or @falls_until(slot, place, ends)
+            == (roster.units[slot].fate is not :started
+              and @host_of(slot) != place
+              and (has_just_left or earlier.falls_until(slot, place, ends)))
+      }
+    }
   }
 
   if @stays_idle(hosts) { return }
@@ -141,6 +149,9 @@ internal fn Moves.follow(edit self, roster: Roster, hosts: Hosts) {
 
   swap(edit @departures, edit @next_departures)
   @is_idle = end == 0 and not has_hosts
+  prove every slot in roster.in_use() {
+    identical(@kept_falls(slot), earlier.next_falls(slot, roster, hosts))
+  }
 }
 
 // Puts one unit in `host`, where it may be already. Returns its share there, and how many places
@@ -185,7 +196,7 @@ fn move(
 
 // The claims are written in terms of these definitions, which are never compiled.
 
-internal spec fn host_in(hosts: Hosts, id: UnitId) -> UnitPath { hosts.get(id.path) else root }
+spec fn host_in(hosts: Hosts, id: UnitId) -> UnitPath { hosts.get(id.path) else root }
 
 spec fn Moves.placing_of(self, slot: Slot) -> Placing {
   if not @is_idle and @placings.get(slot) is some(placing) { placing } else { settled_in(root) }
@@ -194,22 +205,39 @@ spec fn Moves.placing_of(self, slot: Slot) -> Placing {
 internal spec fn Moves.host_of(self, slot: Slot) -> UnitPath { @placing_of(slot).host }
 
 // The departures that a unit had just after the last edit.
-internal spec fn Moves.kept_falls(self, slot: Slot) -> [Departure] {
+spec fn Moves.kept_falls(self, slot: Slot) -> [Departure] {
   @departures[@placing_of(slot).first..@placing_of(slot).end]
 }
 
 // Whether the unit's share of this place is still falling.
-internal spec fn Moves.is_falling(self, slot: Slot, place: UnitPath, now: Int) -> Bool {
+spec fn Moves.is_falling(self, slot: Slot, place: UnitPath, now: Int) -> Bool {
   any fall in @kept_falls(slot) { fall.place == place and not fall.share.has_died_away(now) }
 }
 
-internal spec fn Moves.fall_count(self, roster: Roster) -> Int {
+internal spec fn Moves.falls_until(self, slot: Slot, place: UnitPath, ends: Int) -> Bool {
+  opaque
+
+  any fall in @kept_falls(slot) {
+    fall.place == place and fall.share.is_out and fall.share.ends == ends
+  }
+}
+
+// A slot for each share that's falling, and one for each move to a place where the unit has none.
+internal spec fn Moves.slots_after(self, roster: Roster, nodes: [Node], hosts: Hosts) -> Int {
+  opaque
+
+  claim result >= 0 and if @is_idle and hosts.is_empty() { result == 0 }
+
+  @fall_count(roster) + nodes.count(node => @needs_slot(roster, node.id, host_in(hosts, node.id)))
+}
+
+spec fn Moves.fall_count(self, roster: Roster) -> Int {
   roster.in_use()
     .sum(slot => @kept_falls(slot).count(fall => not fall.share.has_died_away(roster.now)))
 }
 
 // Whether this unit is here, and has no share yet in this host.
-internal spec fn Moves.needs_slot(self, roster: Roster, id: UnitId, host: UnitPath) -> Bool {
+spec fn Moves.needs_slot(self, roster: Roster, id: UnitId, host: UnitPath) -> Bool {
   roster.slot_of(id) is some(slot)
     and @host_of(slot) != host
     and not @is_falling(slot, host, roster.now)
@@ -230,7 +258,7 @@ internal spec fn Moves.next_host(self, slot: Slot, roster: Roster, hosts: Hosts)
   if unit.fate is :vanished { @host_of(slot) } else { host_in(hosts, unit.node.id) }
 }
 
-internal spec fn Moves.next_falls(self, slot: Slot, roster: Roster, hosts: Hosts) -> [Departure] {
+spec fn Moves.next_falls(self, slot: Slot, roster: Roster, hosts: Hosts) -> [Departure] {
   if roster.units.get(slot)?.fate == :started { return [] }
   falls_after(@placing_of(slot), @kept_falls(slot), @next_host(slot, roster, hosts), roster)
 }

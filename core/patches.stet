@@ -54,7 +54,7 @@ PatchError is Shown {
 
 pub fn Patch.new() -> Patch<S> {
   claim result.nodes.size == 0 and every path: UnitPath { result.unnamed_in(path) == 0 }
-  claim result.hosts.is_empty()
+  claim result.is_tree()
 
   top = Branch { kind: none, child_depth: 0 }
   Patch { nodes: [], sounds: [], branches: Map.of_pairs([(root, top)]), hosts: Map() }
@@ -190,3 +190,9 @@ pub spec fn Patch.feeds(self, path: UnitPath, place: UnitPath) -> Bool {
     node.id.path == path and (@hosts.get(path) else node.parent) == place
   }
 }
+
+// The path of the unit that this one is inside by a global name, or the root if there's none.
+pub spec fn Patch.host_of(self, id: UnitId) -> UnitPath { @hosts.get(id.path) else root }
+
+// Whether no unit is inside another by a global name.
+pub spec fn Patch.is_tree(self) -> Bool { @hosts.is_empty() }

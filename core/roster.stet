@@ -144,6 +144,10 @@ internal fn Roster.admit(edit self, nodes: [Node]) {
       and (@units[@ranking[at]].fate is :started) == (before.slot_of(node.id) is none)
   }
 
+  claim every slot in @in_use() {
+    (@units[slot].fate is :vanished) == not nodes.any(node => node.id == @units[slot].node.id)
+  }
+
   // A playing unit goes on with its rise, and any other of the patch's begins a whole one.
   claim every node in nodes {
     whole = if before.has_other_kind(node.id) { @fade_out } else { @fade_in }

@@ -80,9 +80,7 @@ pub fn Table.bus_count(self) -> Size { @wiring.bus_count }
 pub fn Table.apply(edit self, patch: Patch<S>, start: fn(S) -> State) fails NoRoom | Loop {
   spec before = old self
   spec units = before.size() + patch.nodes.count(node => not before.has(node.id))
-  spec needed = units
-    + before.places_being_left()
-    + patch.nodes.count(node => before.needs_slot(node.id, moves.host_in(patch.hosts, node.id)))
+  spec needed = units + before.moves.slots_after(before.roster, patch.nodes, patch.hosts)
 
   // There's no room only if the units, the fading ones and the places being left don't all fit.
   claim (fails NoRoom) == (needed > before.capacity())
@@ -93,7 +91,7 @@ pub fn Table.apply(edit self, patch: Patch<S>, start: fn(S) -> State) fails NoRo
   }
 
   // Without global names, only units take slots, and there's never a loop.
-  claim if before.is_tree() and patch.hosts.is_empty() {
+  claim if before.is_tree() and patch.is_tree() {
     @is_tree() and fails == (units > before.capacity())
   }
 
@@ -138,6 +136,26 @@ pub fn Table.apply(edit self, patch: Patch<S>, start: fn(S) -> State) fails NoRo
       is_swap = before.has_other_kind(node.id)
       whole = if is_swap { @fade_length() } else { @fade_in_length() }
       @rise_left(node.id) == (before.rise_left(node.id) else whole)
+    }
+  }
+
+  // Each of the patch's units is where it's declared, and any other stays where it was.
+  claim if succeeds {
+    every id: UnitId {
+      @host_of(id) == if patch.has(id) { some(patch.host_of(id)) } else { before.host_of(id) }
+    }
+  }
+
+  // A move begins a whole fall at the old place, and ends any at the new one. The others go on.
+  claim if succeeds {
+    every id: UnitId {
+      every place: UnitPath {
+        every left: Frames {
+          has_just_left = before.host_of(id) == place and left == @fade_length()
+          @is_leaving(id, place, left)
+            == (@host_of(id) != place and (has_just_left or before.is_leaving(id, place, left)))
+        }
+      }
     }
   }
 
@@ -200,6 +218,12 @@ pub fn Table.voice(self, id: UnitId) -> Voice? {
 
 // Where a unit's output goes in the coming block, or none if it's neither playing nor fading.
 pub fn Table.shares(self, id: UnitId) -> Shares? {
+  claim never allocates
+  claim never frees
+  claim terminates
+  claim Roster.id_in.calls.size <= 33 and Fade.has_died_away.calls.size <= 1
+  claim (result is not none) == @has(id)
+
   Shares.new(try @roster.find(id), @roster, @moves, @wiring)
 }
 
@@ -261,6 +285,25 @@ pub fn Table.each_with_shares(edit self, play: fn(Voice, Shares, S, edit State))
 
 // The same, for a caller that never moves a unit, or isn't making sound.
 pub fn Table.each(edit self, play: fn(Voice, S, edit State)) {
+  claim before play_unit<S, State>(voice, occupant) {
+    identical(some(occupant), (old self).occupant_of(voice.id))
+      and voice.is_fading_out() == ((old self).frames_left(voice.id) is not none)
+  }
+
+  claim before play_unit<S, State>(voice) {
+    not any play_unit<S, State>(earlier) returned _ { earlier.id == voice.id }
+  }
+
+  claim every id: UnitId {
+    not @has(id) or any play_unit<S, State>(voice) returned _ { voice.id == id }
+  }
+
+  claim every play_unit<S, State>(voice, occupant) returned _ {
+    identical(some(occupant), @occupant_of(voice.id))
+  }
+
+  claim identical(@roster, old @roster)
+
   @each_with_shares((voice, _, sound, edit state) => play(voice, sound, edit state))
 }
 
@@ -299,6 +342,9 @@ pub fn Table.advance(edit self, frames: Frames) {
       @rise_left(id) is some(later) and later == max(rest - frames, 0)
     }
   }
+
+  // So does each fall, without a visit to any of them.
+  claim identical(@moves, old @moves) and @roster.now == old @roster.now + frames
 
   // Each unit that goes gives its slot back.
   claim @size() == (old self).ids().count(id => @has(id))
@@ -360,10 +406,12 @@ pub spec fn Table.fade_in_length(self) -> Int { @roster.fade_in }
 // Whether the last edit left no unit inside another by a global name, and none leaving a place.
 pub spec fn Table.is_tree(self) -> Bool { @moves.is_idle }
 
-// Each unit is counted once for each place where its share is still falling.
-pub spec fn Table.places_being_left(self) -> Int { @moves.fall_count(@roster) }
+// The path that a unit is inside by its global name, or the root if there's none.
+pub spec fn Table.host_of(self, id: UnitId) -> UnitPath? { @moves.host_of(try @roster.slot_of(id)) }
 
-// Whether this unit would move to a place where it has no share yet. The root stands for the top.
-spec fn Table.needs_slot(self, id: UnitId, host: UnitPath) -> Bool {
-  @moves.needs_slot(@roster, id, host)
+// Whether the unit has a share of this place that will fall for this many more frames.
+pub spec fn Table.is_leaving(self, id: UnitId, place: UnitPath, left: Int) -> Bool {
+  left > 0
+    and @roster.slot_of(id) is some(slot)
+    and @moves.falls_until(slot, place, @roster.now + left)
 }
