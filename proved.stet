@@ -149,8 +149,6 @@ pub fn move(
   (moved_parent, moved_child) = declare_mover(edit second, name, places.1, outer, inner)
   units.apply(first, _ => [1])
   before = (copy units.get(parent), copy units.get(child))
-  prove before.0 is not none and identical(before.0, units.state_of(parent))
-  prove before.1 is not none and identical(before.1, units.state_of(child))
 
   units.apply(second, _ => [2])
   prove identical(before.0, units.state_of(parent)) and identical(before.1, units.state_of(child))

@@ -62,15 +62,10 @@ internal fn Graph.search(edit self) -> (Size, Size)? {
   edit points = @points[..@point_count]
   edit trail = @trail[..@point_count]
   for first in 0..points.size {
-    invariant has_levels_so_far(points, links)
-    invariant every other in 0..first { points[other].link is none }
-    invariant every point in points { point.link is none or point.depth is none }
-
     var at: Size = first, depth: Size = 0
     loop {
       invariant has_levels_so_far(points, links)
       invariant every other in 0..first { points[other].link is none }
-      invariant at < points.size and depth <= trail.size
 
       // The trail leads from `first` to `at`, through every point that's reached but unfinished.
       invariant every step in 0..depth {

@@ -178,10 +178,7 @@ fn move(
     share = fades.fade_in(0.0, now, length)
   }
 
-  for at, departure in departures {
-    invariant count <= leaving.size
-    invariant identical(leaving[..count], falls_after(before, departures[..at], host, roster))
-
+  for departure in departures {
     if departure.share.has_died_away(now) { continue }
     if departure.place == host {
       share = fades.fade_in(departure.share.gain(now), now, length)

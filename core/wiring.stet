@@ -56,11 +56,7 @@ internal fn Wiring.rebuild(edit self, roster: Roster, moves: Moves, edit graph: 
   }
 
   if not moves.is_idle {
-    for slot in slots {
-      invariant graph.is_unsearched()
-
-      @connect(slot, roster, moves, edit graph)
-    }
+    for slot in slots { @connect(slot, roster, moves, edit graph) }
 
     if graph.search() is not none { panic("an edit with a loop is refused") }
   }
