@@ -36,7 +36,7 @@ None.
 - A place that a unit is leaving takes a slot, and counts toward a loop, until its fall ends or the unit moves back, even if its share is 0. The count of units leaves those slots out.
 - A refusal for room says how many slots were needed, and whether waiting for the current fades and falls would make enough. A fading unit that the edit would move needs only one slot after that wait, since it then starts afresh.
 - Room is checked before loops. So an edit with both faults is refused for room, and the advice on waiting says nothing about its loop.
-- A refusal for a loop names a unit of the patch whose own output is part of the loop. Fading units count toward a loop.
+- A refusal for a loop names a unit of the patch whose own output is part of the loop. Fading units count toward a loop, so changing a unit's kind doesn't get round one.
 - Smoothing a changed sound is the synthesizer's job. The table hands a kept unit its new sound at once.
 - A block need only get cheaper at the next edit. Until then `each` steps over the removed units, and `bus_count` still counts their buses. With clearing those, that's about 5 µs a block after 1,024 units, and 1 ms after 65,536.
 - In the demo's synthesizer, a note that's sounding finishes with the pitch and length that it began with, and the next follows the new riff. The riff keeps its count of notes, so note number n, from 0, has the pitch at n modulo the number of pitches.

@@ -44,17 +44,46 @@ To make real sound, start from demo/synth.stet, a synthesizer with echoes and fi
 
     stet build demo/main.stet -o tmp/demo && tmp/demo tmp/set.wav
 
+## Moving a sound
+Putting an effect around a sound changes the sound's path, so it restarts. To keep it going, declare it with a global name. It then has the path of a top unit of that name, wherever it stands. With the demo's synthesizer:
+
+```stet
+riff: Unit = :pluck(Pluck { pitches: [45, 52, 48, 55], note_frames: 6000 })
+
+var dry = Patch<Unit>.new()
+_ = dry.add(riff, name: "bass")
+synth.evaluate(dry)
+
+// Later, the performer puts a filter around the riff, which doesn't miss a note.
+var filtered = Patch<Unit>.new()
+space = filtered.add(:lowpass(Lowpass { cutoff_hz: 400.0 }), name: "space")
+_ = filtered.add_global(riff, "bass", inside: space)
+synth.evaluate(filtered)
+```
+
+A unit that moves keeps its state and its gain, and so does everything inside it. It's still played once in a block, and its output is shared among places. Over `fade_out`, the old place's share falls to 0 and the new one's rises to 1. They add up to 1, even if you undo the move. A run of quick moves may dip below 1, but never swells above it. A new effect fades in as usual, so what goes through it is quieter until it has. Each place that a unit is leaving takes a slot until its share has gone.
+
+If your performers can use global names, play with `each_with_shares`, as demo/synth.stet does. With plain `each`, a unit would jump to its new place.
+
+**The limit: no loops.** An edit that fits is still refused, with a `Loop` that names one of its units, if sound would go round in a loop. Fading units and the places being left count. So if a filter is inside an echo, one edit can't put that echo inside that filter, since the filter would still be feeding the echo. There are two ways round it:
+- Make two edits. First put them side by side, and once `fade_out` has passed, put the echo in the filter.
+- Give the inner echo an ordinary name. That's accepted at once, but the echo starts afresh.
+
+A set with no global names is never refused for a loop.
+
 ## The calls
 | Call | What it does |
 |-|-|
-| `patch.add(sound, name:, inside:)` | Declares a unit and returns its id. Without a name, it's known by its position among its unnamed siblings. Fails if a sibling has that name, or no unit of this patch has the parent's id. |
-| `units.apply(patch, start)` | Replaces the running patch, and calls `start` for each newcomer's state. Fails with `NoRoom`, and changes nothing, if the new and the fading units don't all fit. |
-| `units.each(play)` | Visits every playing or fading unit, children first, with its voice, sound and state. |
+| `patch.add(sound, name:, inside:)` | Declares a unit and returns its id. Without a name, it's known by its position among its unnamed siblings. Fails if a sibling has that name, if it's at the top and that's a global name, or if no unit of this patch has the parent's id. |
+| `patch.add_global(sound, name, inside:)` | The same with a global name, which takes no position. Fails if that's already a global name or a top unit's, or the parent isn't in this patch. |
+| `units.apply(patch, start)` | Replaces the running patch, and calls `start` for each newcomer's state. Fails with `NoRoom` if the new units, the fading ones and the places being left don't all fit, or else with `Loop`, and then changes nothing. |
+| `units.each(play)` | Visits every playing or fading unit, after all that feeds it, with its voice, sound and state. |
+| `units.each_with_shares(play)` | The same, with the unit's shares too. |
 | `units.advance(frames)` | Ends a block, and removes the units whose fades are over. |
-| `units.get(id)`, `units.voice(id)` | Find one unit's state, which you can change in place, or its voice. |
+| `units.get(id)`, `units.voice(id)`, `units.shares(id)` | Find one unit's state, which you can change in place, its voice or its shares. |
 | `units.reclaim()` | Hands back a removed unit's sound and state, if you want to reuse their memory or free it elsewhere. |
 
-**Playing a block.** Keep `capacity + 1` buffers, and clear the first `units.bus_count()`. Each unit reads the buffer `voice.input`, multiplies what it makes by `voice.gain(frame)`, and adds that to the buffer `voice.output`. The mix is then in the buffer `master_bus`. Fading units stay wired in this way.
+**Playing a block.** Keep `capacity + 1` buffers, and clear the first `units.bus_count()`. Each unit reads the buffer `voice.input`, multiplies what it makes by `voice.gain(frame)`, and adds that to the buffer `voice.output`. If units can move, then for each of its shares it instead adds that times `share.level(frame)` to the buffer `share.output`. The mix is then in the buffer `master_bus`. Fading units stay wired in this way.
 
 **Swapping a unit.** A unit that changes kind crossfades with its replacement, which rises over `fade_out` and not `fade_in`. From full gain, their gains add up to 1 throughout, even if you undo the swap. A run of quick swaps may dip below 1, but never swells above it.
 
@@ -65,30 +94,36 @@ To make real sound, start from demo/synth.stet, a synthesizer with echoes and fi
 **Hashes.** A path is known only by a 128-bit hash, and we assume that no two collide. If two in one patch ever did, `add` would panic. Kinds are compared exactly.
 
 ## Speed
-A lookup usually reads one slot, and at worst makes one binary search. Cleanup is one binary search, however many fades end at once. These times are from bench/main.stet, for a patch of 1,024 units. A block of 128 frames at 48 kHz lasts 2,667 µs.
+A lookup usually reads one slot, and at worst makes one binary search. Cleanup is one binary search, however many fades or moves end at once. These times are from bench/main.stet, for a patch of 1,024 units. A block of 128 frames at 48 kHz lasts 2,667 µs.
 
 | `get` | `advance` | `each`, in all | `apply`, keeping every unit | `apply`, replacing every unit |
 |-|-|-|-|-|
 | 5 ns | 15 ns | 2 µs | 32 µs | 70 µs |
 
+While any unit is inside another by a global name, or is leaving a place, `apply` also looks for loops and works out a new order. One that moves 127 of those units takes about 130 µs.
+
 ## What's proved
-The claims are on `Patch.add` and the table's calls, and proved.stet has the laws that span several calls.
+The claims are on `Patch.add`, `Patch.add_global` and the table's calls, and proved.stet has the laws that span several calls.
 
 **State**
 - An edit leaves exactly as it was the state of every unit that's playing or fading, wherever the new patch has that path and kind, or if it leaves it out. So do `advance` and `reclaim`, for each unit that remains. Each of the patch's units gets its new sound, a deleted unit keeps its last one, and each newcomer gets the state that `start` makes from its own sound.
 - A named unit's path depends only on its name and its parent's path, so reordering its siblings restarts neither it nor what's inside it. An unnamed unit's depends only on its parent's path and the number of unnamed siblings before it.
-- `add` fails if the parent's id isn't in the patch or a sibling has the name, and never otherwise. The patch is then as it was.
+- A unit with a global name has the path of a top unit of that name, and takes no position. So wherever it's moved, neither it nor what's inside it restarts.
+- `add` and `add_global` fail if the parent's id isn't in the patch or the patch already has the name's path, and never otherwise. The patch is then as it was.
 - An id has exactly its sound's kind, and no unit ever has a sound of another kind, or is found with a state that was started for one.
-- `get` finds each unit that's playing or fading and no other, returns that unit's state, and never panics. `each` visits each of those units once, with its own sound and state, and keeps what you leave in that state.
+- `get` finds each unit that's playing or fading and no other, returns that unit's state, and never panics. `each` and `each_with_shares` visit each of those units once, with its own sound and state, and keep what you leave in that state.
 
 **Room and fades**
-- An edit is refused if its units and those that would be fading outnumber the slots, and never otherwise. A refused edit leaves the table exactly as it was.
+- An edit is refused for room if its units, those that would be fading, the shares that are falling and its moves to places where a unit has no share outnumber the slots, and never otherwise.
+- Its only other refusal is for a real loop, through the path of a unit of the patch that it names. A set with no global names is never refused for a loop, and needs slots only for its units.
+- A refused edit leaves the table exactly as it was.
 - A deleted unit stays until `fade_out` frames have passed, whatever other edits come, unless it's declared again. The `advance` that ends its fade removes it and frees its slot. No other unit is ever removed.
 - A unit that starts or returns is given `fade_out` frames to rise if another kind is playing or fading at its path, and otherwise `fade_in`. No edit that keeps it moves the end of its rise, which never comes before the other units at its path have gone. The gains along the way are only tested.
+- An edit records each unit with a global name where it's declared, and leaves a deleted one where it was. A move begins a fall of `fade_out` frames at the old place, and ends any fall at the new one. No other edit starts, stops or moves the end of a fall. The shares' levels, and how they're handed to you, are only tested.
 
 **Work**
-- However large the table is, the search in `get` or `voice` reads at most 33 ids and one fade, and the one in `advance` reads at most 32 fades.
-- `get`, `voice`, `advance` and `reclaim` always end, and never allocate or free. With a plain sound and state, nor do `apply` and `each`, apart from what your closures do.
+- However large the table is, the search in `get`, `voice` or `shares` reads at most 33 ids and one fade, and the one in `advance` reads at most 32 fades.
+- `get`, `voice`, `shares`, `advance` and `reclaim` always end, and never allocate or free. With a plain sound and state, `apply`, `each` and `each_with_shares` don't allocate or free either, even for a move, apart from what your closures do.
 
 **Where the proofs stop**
 - They're checked for the sound types, state types and closures in this project, which include states that own memory. To have one checked for yours, put a claim on your own function that makes the call.
@@ -96,8 +131,8 @@ The claims are on `Patch.add` and the table's calls, and proved.stet has the law
 - They say nothing of a call that panics. That calls other than `get` don't panic is only tested.
 - They know a unit by its path's hash. That different paths have different hashes is assumed, and tested on a few thousand.
 - The limits on reads count the calls of `Roster.id_in` and `Fade.has_died_away`, and not other work. test/steady.stet times the whole calls, in tables of 16 and 262,144 units.
-- The claims on `each` end at `play_unit`, a one-line helper. That it calls your closure is only tested.
+- The claims on `each` and `each_with_shares` end at `play_unit`, a one-line helper. That your closure is then called is only tested.
 
-**Only tested,** mostly against a plain version with no hashing (tests/model.tests): the gains, at every frame and for many lengths of fade; that those at one path add up to no more than 1, and to 1 through a swap from full gain (tests/swaps.tests); the buses, and that children play before their parents; the numbers in a `NoRoom`; that `start` is called once for each newcomer and at no other time; and which states `reclaim` hands back. The demo's tests listen for clicks as units come, go and change, and test/large.stet fills a table of 400,000 slots.
+**Only tested,** mostly against a plain version with no hashing (tests/model.tests): the gains, at every frame and for many lengths of fade; that those at one path add up to no more than 1, and to 1 through a swap from full gain (tests/swaps.tests); the shares at every frame, and that they never jump, add up to no more than 1, and add up to 1 through a move and its undo (tests/moves.tests); that a move alters no gain; the buses, and that each unit plays after all that feeds it; that every loop is refused, and that the named unit's own output is in it; the numbers in a `NoRoom`; that `start` is called once for each newcomer and at no other time; and which states `reclaim` hands back. The demo's tests listen for clicks as units come, go, change and move. test/large.stet fills a table of 400,000 slots, and test/large_moves.stet moves 200,000 units at once.
 
-**Checked at run time:** indexes, the ranges of capacities and lengths, that `fade_out` is at least 1, that no two paths in one patch have the same hash, and overflow of the frame count, which takes six million years at 48 kHz.
+**Checked at run time:** indexes, the ranges of capacities and lengths, that `fade_out` is at least 1, that no two paths in one patch have the same hash, that an accepted edit has left no loop, and overflow of the frame count, which takes six million years at 48 kHz.

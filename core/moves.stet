@@ -55,9 +55,10 @@ internal fn Moves.place_of(self, roster: Roster, slot: Slot) -> UnitPath {
   if host == root { roster.units[slot].node.parent } else { host }
 }
 
+// Whether an edit with these hosts can skip all the work on moves and loops.
 internal fn Moves.stays_idle(self, hosts: Hosts) -> Bool { @is_idle and hosts.is_empty() }
 
-// How many places would be being left after an edit, since each takes a slot.
+// How many places the units would be leaving after an edit, since each takes a slot.
 internal fn Moves.slots_needed(self, roster: Roster, nodes: [Node], hosts: Hosts) -> ExtraSlots {
   proved require roster.is_searchable()
   claim result.now == @slots_after(roster, nodes, hosts)
@@ -101,6 +102,8 @@ internal fn Moves.follow(edit self, roster: Roster, hosts: Hosts) {
   proved require roster.is_valid()
   claim if earlier.is_idle and hosts.is_empty() { @is_idle }
   claim every slot in roster.in_use() { @host_of(slot) == earlier.next_host(slot, roster, hosts) }
+
+  // A move begins a whole fall at the old place, and ends any at the new one. The others go on.
   claim every slot in roster.in_use() {
     every place: UnitPath {
       every left: Frames {

@@ -283,7 +283,8 @@ pub fn Table.each_with_shares(edit self, play: fn(Voice, Shares, S, edit State))
   }
 }
 
-// The same, for a caller that never moves a unit, or isn't making sound.
+// The same without the shares, for a caller that has no global names or isn't making sound. A
+// moving unit's `voice.output` is its new place, so playing it from here would make it jump there.
 pub fn Table.each(edit self, play: fn(Voice, S, edit State)) {
   claim before play_unit<S, State>(voice, occupant) {
     identical(some(occupant), (old self).occupant_of(voice.id))
