@@ -1,7 +1,7 @@
 # Notes
 
 ## Open questions about the spec
-None.
+- Should a unit's own fade-in ever outrank rules 7 to 9? Its ticket asks for exactly that length whenever a unit starts or returns, and doesn't name them. For now the rules win where they clash: in a swap, beside another kind that's still fading, and in the demo's synthesizer when a moving sound goes through a unit that returns. Each has a line below.
 
 ## Rules that must always hold
 1. A sound that I leave at the same path, and of the same kind, carries on exactly where it was.
@@ -16,6 +16,8 @@ None.
 10. A sound that I move by its global name, and everything inside it, carries on exactly where it was.
 11. A move never doubles a sound or makes it jump. Its shares change gradually, never add up to more than 1, and add up to 1 through a single move and its undo, apart from rounding.
 12. Every unit is played after all that feeds it, including what's moving away from it.
+13. Giving a playing sound a fade-in of its own, changing it or taking it away never restarts the sound or disturbs its gain.
+14. One sound's fade-in never changes how another sound comes in.
 
 ## Other rules
 - Siblings can't share a name even if their kinds differ, since their children's paths would be the same. Names are compared byte for byte, and may be empty or of any length.
@@ -25,8 +27,11 @@ None.
 - `fade_out` is at least 1, or `Table.new` panics.
 - Fades are linear. A fade out always takes the whole of `fade_out`, even for a unit that hadn't finished fading in, and later edits don't restart it.
 - A unit that returns during its fade keeps its state, and rises from the gain that it had reached.
-- A unit that starts or returns rises over `fade_out` if a unit of another kind is playing or fading at that very path, whatever `fade_in` is, and for oscillators as well as effects. Any other rises over `fade_in`, and if that's 0, it jumps to full gain.
-- Later edits that keep a rising unit don't restart its rise or change its pace.
+- A unit with no fade-in of its own that starts or returns rises over `fade_out` if a unit of another kind is playing or fading at that very path, whatever `fade_in` is, and for oscillators as well as effects. Any other rises over `fade_in`, and if that's 0, it jumps to full gain.
+- A unit with a fade-in of its own rises over that, as given in the edit that starts it or brings it back. The length is no part of its path or kind, takes no slot, and isn't inherited by the units inside it. It has no effect on a fade out or a share.
+- In a swap or its undo, where the edit replaces a playing unit of another kind, the rise takes `fade_out` whatever the unit's own length is (rule 8). That's so even if the old unit hadn't reached full gain, or else its fade-in would decide how the new one comes in (rule 14).
+- If the other kinds at its path were all fading already, a unit rises over its own length, or until the last of them has gone if that's longer (rule 7). Their gains don't count, even if they're 0 (rule 14).
+- Later edits that keep a rising unit don't restart its rise or change its pace, whatever length they give.
 - Each unit has its own gain, so when a whole branch comes or goes, the gains along it multiply. An echo's tail lasts no longer than its fade.
 - A unit with a global name has the path of a top unit of that name, and takes no position. A patch can have that path only once. An ordinary name further down doesn't clash with it.
 - Any other unit that's put in another parent has a new path, and so starts afresh.
@@ -42,3 +47,4 @@ None.
 - In the demo's synthesizer, a note that's sounding finishes with the pitch and length that it began with, and the next follows the new riff. The riff keeps its count of notes, so note number n, from 0, has the pitch at n modulo the number of pitches.
 - There a changed feedback or cutoff glides to its new value in 2,400 frames. If it's changed again on the way, it goes on from where it had got to. A newcomer starts at its declared value.
 - There an echo of another delay is another kind, and starts with an empty tape. An echo that starts on something already sounding fades its recording in over 2,400 frames, so that its first repeat doesn't click.
+- There a unit that returns while a moving sound is going through it is heard to rise over at least 2,400 frames, however short its own fade-in is (rule 9).
