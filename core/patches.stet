@@ -1,6 +1,7 @@
 // The tree of units that one evaluation declares. Declaring allocates, and needs no table, so it
 // can be done away from the audio thread.
 
+import ./fades { Frames }
 import ./paths { UnitId, UnitPath, root }
 
 // What a performer writes for one unit, such as "a sine at 220 Hz".
@@ -16,6 +17,9 @@ internal data Node { id: UnitId, parent: UnitPath, depth: Size }
 // For the path of each unit that's inside another by a global name, the path of that other.
 internal type Hosts = Map<UnitPath, UnitPath>
 
+// For the path of each unit that has a fade-in of its own, that length.
+internal type FadeIns = Map<UnitPath, Frames>
+
 // What the next child of a path needs to know. The kind is that of the unit there, and the root
 // has none.
 type Branch { kind: Int?, child_depth: Size, unnamed_children: Size = 0 }
@@ -25,6 +29,7 @@ pub type Patch<S: Sound> {
   internal readonly sounds: List<S>,
   branches: Map<UnitPath, Branch>,
   internal readonly hosts: Hosts,
+  internal readonly fade_ins: FadeIns,
 } where nodes.size == sounds.size
   // Each unit's id has exactly its sound's kind.
   claim every at, node in @nodes { node.id.kind == @sounds[at].kind() }
@@ -57,13 +62,26 @@ pub fn Patch.new() -> Patch<S> {
   claim result.is_tree()
 
   top = Branch { kind: none, child_depth: 0 }
-  Patch { nodes: [], sounds: [], branches: Map.of_pairs([(root, top)]), hosts: Map() }
+  Patch {
+    nodes: [],
+    sounds: [],
+    branches: Map.of_pairs([(root, top)]),
+    hosts: Map(),
+    fade_ins: Map(),
+  }
 }
 
 // Declares a unit, inside one that's already in this patch or else at the top. A unit with no name
-// is known by its position among its unnamed siblings. A call that fails changes nothing.
-pub fn Patch.add(edit self, take sound: S, name: Str? = none, inside: UnitId? = none) -> UnitId
-    fails PatchError {
+// is known by its position among its unnamed siblings. If it starts or returns, it rises over
+// `fade_in` in place of the table's length, as `Table.apply` says. A call that fails changes
+// nothing.
+pub fn Patch.add(
+  edit self,
+  take sound: S,
+  name: Str? = none,
+  inside: UnitId? = none,
+  fade_in: Frames? = none,
+) -> UnitId fails PatchError {
   spec above = inside?.path else root
 
   claim if succeeds {
@@ -115,13 +133,19 @@ pub fn Patch.add(edit self, take sound: S, name: Str? = none, inside: UnitId? = 
 
   @nodes.push(Node { id, parent, depth })
   @sounds.push(sound)
+  if fade_in is some(length) { @fade_ins[path] = length }
   id
 }
 
 // Declares a unit that has the path of a top unit of this name, wherever it stands. So a later
 // patch can put it somewhere else without restarting it. A call that fails changes nothing.
-pub fn Patch.add_global(edit self, take sound: S, name: Str, inside: UnitId? = none) -> UnitId
-    fails PatchError {
+pub fn Patch.add_global(
+  edit self,
+  take sound: S,
+  name: Str,
+  inside: UnitId? = none,
+  fade_in: Frames? = none,
+) -> UnitId fails PatchError {
   claim if succeeds {
     result == UnitId { path: root.named(name), kind: sound.kind() }
       and @nodes.map(node => node.id) == (old @nodes).map(node => node.id) + [result]
@@ -149,7 +173,7 @@ pub fn Patch.add_global(edit self, take sound: S, name: Str, inside: UnitId? = n
     fail :unknown_parent
   }
 
-  id = @add(sound, name) catch _ { fail :global_name_clash(name) }
+  id = @add(sound, name, fade_in: fade_in) catch _ { fail :global_name_clash(name) }
   if inside is some(outer) { @hosts[id.path] = outer.path }
   id
 }

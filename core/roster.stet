@@ -4,7 +4,7 @@ part roster_terms
 
 import ./fades { Fade, Frames }
 import ./index { Capacity, Slot, SlotIndex }
-import ./patches { Node }
+import ./patches { FadeIns, Node }
 import ./paths { UnitId, UnitPath, root }
 import ./search { count_leading }
 
@@ -125,7 +125,7 @@ internal fn Roster.advance(edit self, frames: Frames) {
 }
 
 // Makes `nodes` the patch that's playing. Afterward, nodes[i] is in the slot ranking[i].
-internal fn Roster.admit(edit self, nodes: [Node]) {
+internal fn Roster.admit(edit self, nodes: [Node], fade_ins: FadeIns) {
   spec before = old self
 
   proved require @is_valid() and nodes.all_distinct(node => node.id)
@@ -170,7 +170,7 @@ internal fn Roster.admit(edit self, nodes: [Node]) {
   // The index reads the ids in the slots, so no slot may change hands until every lookup is done.
   @mark_vanished()
   new_size = @choose_slots(nodes)
-  @choose_rises(nodes)
+  @choose_rises(nodes, fade_ins)
   spec chosen = self
   @seat_all(nodes)
   spec seated = self
@@ -320,7 +320,7 @@ fn Roster.choose_slots(edit self, nodes: [Node]) -> Size {
 
 // A playing unit keeps the rise that it has, so only the others' paths are looked up. Those are the
 // ones whose slots hold a fade out, since a newcomer's has one that has ended.
-fn Roster.choose_rises(edit self, nodes: [Node]) {
+fn Roster.choose_rises(edit self, nodes: [Node], fade_ins: FadeIns) {
   proved require @is_searchable() and nodes.size <= @next_ranking.size
   proved require every slot in @next_ranking[..nodes.size] { slot < @units.size }
   claim @rises.size == old @rises.size
@@ -331,7 +331,11 @@ fn Roster.choose_rises(edit self, nodes: [Node]) {
   }
 
   for at, node in nodes {
-    if @units[@next_ranking[at]].fade.is_out { @rises[at] = @rise_length(node.id) }
+    if not @units[@next_ranking[at]].fade.is_out { continue }
+    @rises[at] = match fade_ins.get(node.id.path) {
+      none => @rise_length(node.id)
+      some(own) => @own_rise_length(node.id, own)
+    }
   }
 }
 
@@ -347,6 +351,23 @@ fn Roster.rise_length(self, id: UnitId) -> Frames {
   })
 
   if is_swap { @fade_out } else { @fade_in }
+}
+
+// A unit's own length gives way only to the other kinds at its path. One that's playing is being
+// swapped for it, and the two stay level only if both take `fade_out`. One that's already fading
+// has to be gone before the rise ends, or the total would pass 1. Their gains aren't read, since
+// those depend on their own fade-ins.
+fn Roster.own_rise_length(self, id: UnitId, own: Frames) -> Frames {
+  var length = own
+  for slot in @index.near(id.path) {
+    other = @id_in(slot)
+    if other.path != id.path or other.kind == id.kind or @is_vacant(slot) { continue }
+    fade = @units[slot].fade
+    if not fade.is_out { return @fade_out }
+    length = max(length, fade.ends - @now)
+  }
+
+  length
 }
 
 fn Roster.seat(edit self, node: Node, slot: Slot, rise: Frames) {

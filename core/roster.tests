@@ -29,7 +29,7 @@ test "slots stay ranked, and only vacant ones change hands" (spare: Few, steps: 
         before = copy roster
         nodes = nodes_for(units)
         if roster.refusal(nodes, ExtraSlots { now: 0, after_fades: 0 }) is not none { continue }
-        roster.admit(nodes)
+        roster.admit(nodes, fade_ins: Map())
         for at, node in nodes {
           slot = roster.ranking[at]
           expect (roster.units[slot].fate is :started) == before.is_vacant(slot)

@@ -45,8 +45,8 @@ pub type Table<S: Sound, State: Owned> {
 
 // Makes a table with nothing playing. Fading units need slots too, so to replace one whole patch
 // with another, the capacity has to cover both. So does each place that a unit is leaving. A unit
-// rises over `fade_in`, which may be 0, unless another kind is playing or fading at its path. Then
-// it rises over `fade_out`, which is also how long a move takes.
+// with no fade-in of its own rises over `fade_in`, which may be 0, unless another kind is playing
+// or fading at its path. Then it rises over `fade_out`, which is also how long a move takes.
 pub fn Table.new(capacity: Capacity, fade_in: Frames, fade_out: Frames) -> Table<S, State> {
   require fade_out > 0
   claim result.capacity() == capacity and result.fade_length() == fade_out
@@ -77,6 +77,10 @@ pub fn Table.bus_count(self) -> Size { @wiring.bus_count }
 // state and takes the new sound. Any other gets its state from `start`, and those that the patch
 // leaves out begin to fade. If that wouldn't all fit, or else if sound would go round in a loop,
 // nothing changes, and `start` isn't called.
+//
+// A unit that starts or returns with a fade-in of its own rises over that, with two exceptions. If
+// it replaces a playing unit of another kind, it takes `fade_out`. And if other kinds are fading at
+// its path, it takes at least until they've gone.
 pub fn Table.apply(edit self, patch: Patch<S>, start: fn(S) -> State) fails NoRoom | Loop {
   spec before = old self
   spec units = before.size() + patch.nodes.count(node => not before.has(node.id))
@@ -172,7 +176,7 @@ pub fn Table.apply(edit self, patch: Patch<S>, start: fn(S) -> State) fails NoRo
     if find_loop(edit @graph, @roster, @moves, patch) is some(found) { fail found }
   }
 
-  @roster.admit(patch.nodes)
+  @roster.admit(patch.nodes, patch.fade_ins)
   @moves.follow(@roster, patch.hosts)
   @wiring.rebuild(@roster, @moves, edit @graph)
   @occupied = max(@occupied, @roster.size)
