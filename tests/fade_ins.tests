@@ -1,6 +1,7 @@
 // What a performer hears when a unit is declared with a fade-in of its own.
 
 import legato { Frames, Patch, Sound, Table, UnitId, root }
+import random
 
 type Kind = drone | riff | filter
 
@@ -169,4 +170,52 @@ test "how far the old unit had risen doesn't change how its replacement comes in
   play(edit units, own, frames: 0, kind: :riff)
   length = if is_swap { 4800 } else { max(own, 2400) }
   expect is_at(units, pad(:riff), 0.5, frame: length / 2)
+}
+
+test "no run of lengths restarts a playing unit or disturbs its gain" (
+  first: Frames?,
+  later: List<(Frames?, u16)>,
+) {
+  var edited = silence()
+  play(edit edited, first, frames: 0)
+  edited.each((_, _, edit state) => state = 7)
+  var untouched = copy edited
+  for (fade_in, frames) in later {
+    play(edit edited, fade_in, frames)
+    untouched.advance(frames)
+    expect edited.get(pad()) == 7
+      and edited.voice(pad())?.gain(0) == untouched.voice(pad())?.gain(0)
+  }
+}
+
+// At each edit, the pad is of this kind or is left out, and has a riff inside it and one beside it.
+// As anything but a drone, it has the fade-in `own`. Returns the gains of all but the drone.
+fn gains_around_drone(
+  edits: [(Kind?, Frames)],
+  drone_fade_in: Frames?,
+  own: Frames?,
+) -> List<F32?> {
+  var units = silence(), gains = List<F32?>()
+  for (kind, frames) in edits {
+    var patch = Patch<Kind>.new(), others = List<UnitId>()
+    if kind is some(sound) {
+      fade_in = if sound is :drone { drone_fade_in } else { own }
+      inside = patch.add(sound, name: "pad", fade_in: fade_in)
+      others = [pad(:riff), pad(:filter), patch.add(:riff, inside: inside), patch.add(:riff)]
+    }
+
+    units.apply(patch, _ => 0)
+    units.advance(frames)
+    for id in others { gains.push(units.voice(id)?.gain(0)) }
+  }
+
+  gains
+}
+
+test "one unit's length never changes the gains of those in, beside or in place of it" {
+  var rng = random.new(1)
+  waits = each(2, 600, 6000)
+  edits = List.filled_by(200, _ => (Kind.all.get(rng.below(4)), Frames(rng.below(waits))))
+  own: Frames? = each(none, some(0), some(3000), some(96_000))
+  expect gains_around_drone(edits, each(0, 96_000), own) == gains_around_drone(edits, none, own)
 }

@@ -20,14 +20,14 @@ data State { kind: Kind, born: Int, heard: Text = "" }
 type Name = a | b | c
 
 // `parent` picks one of the earlier lines, or the top. A line with no name is never global.
-data Line { toy: Toy, name: Name?, parent: u8, is_global: Bool = false }
+data Line { toy: Toy, name: Name?, parent: u8, is_global: Bool = false, fade_in: u16? = none }
 type BlockSize = Int where 0 <= it <= 6
 
 // A block's size is in ticks, so that long fades can be tried with long blocks.
 type Step = evaluate(List<Line>) | play(BlockSize) | reclaim
 
 // The model only carries the id so that the test can ask the table about the same unit.
-data Declared { path: Text, parent: Text, toy: Toy, id: UnitId }
+data Declared { path: Text, parent: Text, toy: Toy, fade_in: u16?, id: UnitId }
 
 data PlainShare { place: Text, level: F64, frames_left: Int }
 
@@ -58,13 +58,20 @@ fn plain_move(unit: PlainUnit, to: Str, fades: Fades) -> List<PlainShare> {
   shares
 }
 
+// How long the unit takes to rise, if this edit starts it or brings it back.
+fn plain_rise(units: [PlainUnit], declared: Declared, fades: Fades) -> Int {
+  others = units.filter(unit => {
+    unit.declared.path == declared.path and unit.declared.toy.kind != declared.toy.kind
+  })
+
+  own = declared.fade_in else return if others.is_empty() { fades.fade_in } else { fades.fade_out }
+  if others.any(unit => not unit.is_leaving) { return fades.fade_out }
+  max(Int(own), others.map(unit => unit.frames_left).max() else 0)
+}
+
 fn plain_edit(units: [PlainUnit], patch: [Declared], step: Int, fades: Fades) -> List<PlainUnit> {
   var next = patch.map(declared => {
-    is_swap = units.any(unit => {
-      unit.declared.path == declared.path and unit.declared.toy.kind != declared.toy.kind
-    })
-
-    rise = Int(if is_swap { fades.fade_out } else { fades.fade_in })
+    rise = plain_rise(units, declared, fades)
     match units.first_where(unit => is_same(unit.declared, declared)) {
       none => {
         state = State { kind: declared.toy.kind, born: step }
@@ -161,11 +168,12 @@ fn plain_input(units: [PlainUnit], path: Str) -> Int {
 }
 
 fn add_line(edit patch: Patch<Toy>, line: Line, inside: UnitId?) -> UnitId {
+  fade_in = line.fade_in.map(length => Frames(length))
   if line.is_global and line.name is some(name) {
-    return patch.add_global(line.toy, name.name, inside)
+    return patch.add_global(line.toy, name.name, inside, fade_in)
   }
 
-  patch.add(line.toy, line.name?.name, inside)
+  patch.add(line.toy, line.name?.name, inside, fade_in)
 }
 
 fn declare(lines: [Line]) -> (Patch<Toy>, List<Declared>) {
@@ -188,7 +196,8 @@ fn declare(lines: [Line]) -> (Patch<Toy>, List<Declared>) {
         expect add_line(edit patch, line, inside?.id) fails :duplicate_name(_)
       }
     } else {
-      all.push(Declared { path, parent, toy: line.toy, id: add_line(edit patch, line, inside?.id) })
+      id = add_line(edit patch, line, inside?.id)
+      all.push(Declared { path, parent, toy: line.toy, fade_in: line.fade_in, id })
     }
   }
 
@@ -405,4 +414,28 @@ test "they agree on moves whether fades are instant, equal, or longer one way th
 
 test "they agree at each frame of moves as long as real ones" {
   perform(60, Fades { fade_in: 480, fade_out: 4800 }, random_moves(1, 100), 128)
+}
+
+// Two lines in three get a fade-in of their own, below this limit.
+fn random_fade_ins(seed: u8, length: Int, limit: Int) -> List<Step> {
+  var rng = random.new(seed), steps = random_moves(seed, length)
+  for edit step in steps {
+    if edit step is :evaluate(lines) {
+      for edit line in lines {
+        if rng.below(3) > 0 { line.fade_in = u16(rng.below(limit)) }
+      }
+    }
+  }
+
+  steps
+}
+
+test "they agree when units have their own fade-ins, shorter or longer than the table's fades" {
+  fades = Fades { fade_in: each(0, 4), fade_out: each(1, 5, 11) }
+  capacity: u8 = each(10, 40)
+  perform(capacity, fades, random_fade_ins(u8(capacity + fades.fade_out), 200, limit: 16))
+}
+
+test "they agree at each frame of own fade-ins as long as real ones" {
+  perform(60, Fades { fade_in: 480, fade_out: 4800 }, random_fade_ins(1, 100, limit: 9600), 128)
 }

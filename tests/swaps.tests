@@ -14,9 +14,9 @@ type Units = Table<Kind, Int>
 
 fn space(kind: Kind) -> UnitId { UnitId { path: root.named("space"), kind: Int(kind) } }
 
-fn put(edit units: Units, kind: Kind) {
+fn put(edit units: Units, kind: Kind, own_fade_in: Frames? = none) {
   var patch = Patch<Kind>.new()
-  _ = patch.add(kind, name: "space")
+  _ = patch.add(kind, name: "space", fade_in: own_fade_in)
   units.apply(patch, _ => 0)
 }
 
@@ -112,16 +112,18 @@ fn total_gain(units: Units, frame: Frames) -> F64 {
 }
 
 // An edit leaves this kind at the path, or nothing, and then this many frames pass.
-data Edit { kind: Kind?, wait: Frames }
+data Edit { kind: Kind?, wait: Frames, own_fade_in: Frames? = none }
 
 fn expect_no_swell(fade_in: Frames, fade_out: Frames, edits: [Edit]) {
   var units = full_filter(fade_in, fade_out)
-  for Edit { kind, wait } in edits {
-    if kind is some(next) { put(edit units, next) } else { delete(edit units) }
+  for Edit { kind, wait, own_fade_in } in edits {
+    if kind is some(next) { put(edit units, next, own_fade_in) } else { delete(edit units) }
 
     // The total bends only where a fade ends, but sixteenths look between those frames too.
     for part in 0..=16 {
-      for span in [wait, fade_in, fade_out] { expect total_gain(units, span * part / 16) < 1.00001 }
+      for span in [wait, fade_in, fade_out, own_fade_in else 0] {
+        expect total_gain(units, span * part / 16) < 1.00001
+      }
     }
 
     units.advance(wait)
@@ -146,15 +148,27 @@ test "nor do they through a long run of quick swaps, deletions and undos" {
   expect_no_swell(fade_in, fade_out, edits)
 }
 
+test "nor when the units have fade-ins of their own" {
+  var rng = random.new(1)
+  (waits, lengths) = (each(2, 600, 4801), each(1, 4800, 96_000))
+  edits = List.filled_by(500, _ => Edit {
+    kind: Kind.all.get(rng.below(8)),
+    wait: rng.below(waits),
+    own_fade_in: if rng.below(4) > 0 { rng.below(lengths) } else { none },
+  })
+
+  expect_no_swell(480, 4800, edits)
+}
+
 test "a swap from full gain stays level, however often it's undone and redone" (
   fade_in: Frames,
   fade_out: Frames,
-  waits: List<Frames>,
+  turns: List<(Frames?, Frames)>,
 ) {
   length = max(fade_out, 1)
   var units = full_filter(fade_in, length)
-  for number, wait in waits {
-    put(edit units, if number % 2 == 0 { :echo } else { :filter })
+  for number, (own_fade_in, wait) in turns {
+    put(edit units, if number % 2 == 0 { :echo } else { :filter }, own_fade_in)
     for part in 0..=16 {
       expect (total_gain(units, length * part / 16) - 1.0).abs() < 0.00001
     }
