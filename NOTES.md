@@ -1,7 +1,7 @@
 # Notes
 
 ## Open questions about the spec
-- Should a unit's own fade-in ever outrank rules 7 to 9? Its ticket asks for exactly that length whenever a unit starts or returns, and doesn't name them. For now the rules win where they clash: in a swap, beside another kind that's still fading, and in the demo's synthesizer when a moving sound goes through a unit that returns. Each has a line below.
+- Should a unit's own fade-in ever outrank rules 7 to 9? Its ticket asks for exactly that length whenever a unit starts or returns, and doesn't name them. For now the rules win where they clash: in a swap, beside another kind that's still fading, and in the demo's synthesizer when a unit comes in on a sound that's in the middle of a move. Each has a line below.
 
 ## Rules that must always hold
 1. A sound that I leave at the same path, and of the same kind, carries on exactly where it was.
@@ -47,4 +47,4 @@
 - In the demo's synthesizer, a note that's sounding finishes with the pitch and length that it began with, and the next follows the new riff. The riff keeps its count of notes, so note number n, from 0, has the pitch at n modulo the number of pitches.
 - There a changed feedback or cutoff glides to its new value in 2,400 frames. If it's changed again on the way, it goes on from where it had got to. A newcomer starts at its declared value.
 - There an echo of another delay is another kind, and starts with an empty tape. An echo that starts on something already sounding fades its recording in over 2,400 frames, so that its first repeat doesn't click.
-- There a unit that returns while a moving sound is going through it is heard to rise over at least 2,400 frames, however short its own fade-in is (rule 9).
+- There a unit that starts or returns where a moving sound already has a share, of it or of a unit inside it, is heard to rise over at least 2,400 frames, however short its own fade-in is (rule 9).

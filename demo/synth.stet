@@ -1,11 +1,14 @@
 // A small synthesizer, which keeps all of its state in a legato table.
 
-import legato { Patch, Sound, Table, master_bus }
+import legato { Patch, Sound, Table, Voice, master_bus }
 import math { tau }
 
 pub const sample_rate = 48_000
 pub const block_size = 128
 const glide_frames = 2400
+
+// A share that's meant to be 0 may be off by this much.
+const rounding: F32 = 1e-6
 
 pub type Block = [F32; block_size]
 
@@ -68,38 +71,68 @@ fn start(unit: Unit) -> State {
   }
 }
 
-pub type Synth { units: Table<Unit, State>, buses: List<Block> }
+// A short fade-in makes a unit's gain jump, which would click if a moving sound is already going
+// through it. So then it's held under a ceiling, which glides up from the gain last heard. `due` is
+// the gain that the coming block should end on, and only a start or a return can take it higher.
+data Fader { ceiling: Glide = Glide { target: 1.0 }, heard: F32 = 0.0, due: F32 = 0.0 }
+
+fn Fader.next_gains(edit self, voice: Voice, hears_a_move: Bool) -> Block {
+  if hears_a_move and voice.gain(block_size) > @due { @ceiling = Glide { target: @heard } }
+  var gains = [F32(0); block_size]
+  for frame in 0..block_size { gains[frame] = voice.gain(frame) }
+  if @ceiling.value() < 1.0 {
+    for edit gain in gains { gain = min(gain, @ceiling.toward(1.0)) }
+  }
+
+  @heard = gains[block_size - 1]
+  @due = voice.gain(2 * block_size)
+  gains
+}
+
+data Player { state: State, fader: Fader = Fader {} }
+
+// `has_a_move` says whether a moving sound is already on the bus as the block begins.
+data Bus { samples: Block = [F32(0); block_size], has_a_move: Bool = false }
+
+pub type Synth { units: Table<Unit, Player>, buses: List<Bus> }
 
 pub fn Synth.new(capacity: legato.Capacity) -> Synth {
   Synth {
     units: Table.new(capacity, fade_in: sample_rate / 4, fade_out: sample_rate / 4),
-    buses: List.filled(capacity + 1, [F32(0); block_size]),
+    buses: List.filled(capacity + 1, Bus {}),
   }
 }
 
-pub fn Synth.evaluate(edit self, patch: Patch<Unit>) { @units.apply(patch, start) }
+pub fn Synth.evaluate(edit self, patch: Patch<Unit>) {
+  @units.apply(patch, unit => Player { state: start(unit) })
+}
 
 // This is what an audio callback would call.
 pub fn Synth.next_block(edit self) -> Block {
   claim never allocates
   claim never frees
 
-  for edit bus in @buses[..@units.bus_count()] { bus.fill(0.0) }
-  @units.each_with_shares((voice, shares, unit, edit state) => {
+  for edit bus in @buses[..@units.bus_count()] { bus = Bus {} }
+  @units.each_with_shares((voice, shares, unit, edit player) => {
     var made = [F32(0); block_size]
     for frame in 0..block_size {
-      made[frame] = next_sample(unit, edit state, @buses[voice.input][frame])
+      made[frame] = next_sample(unit, edit player.state, @buses[voice.input].samples[frame])
     }
 
+    hears_a_move = @buses[voice.input].has_a_move
+    gains = player.fader.next_gains(voice, hears_a_move)
+    passes_a_move = hears_a_move or shares.get(1) is not none
     for share in shares {
+      edit bus = @buses[share.output]
+      if passes_a_move and share.level(0) > rounding { bus.has_a_move = true }
       for frame in 0..block_size {
-        @buses[share.output][frame] += made[frame] * voice.gain(frame) * share.level(frame)
+        bus.samples[frame] += made[frame] * gains[frame] * share.level(frame)
       }
     }
   })
 
   @units.advance(block_size)
-  @buses[master_bus]
+  @buses[master_bus].samples
 }
 
 fn next_sample(unit: Unit, edit state: State, input: F32) -> F32 {

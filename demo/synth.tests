@@ -1,5 +1,6 @@
 // These listen to the samples, so they try the package's rules as a performer would hear them.
 
+import legato { Frames }
 import random
 
 const short_echo: Unit = :echo(Echo { delay_frames: 300, feedback: 0.5 })
@@ -207,9 +208,12 @@ test "an echo that starts on a sound records all of it after 2,400 frames" {
 }
 
 // The source is named "bass", and is inside these effects, from the outermost in.
-fn bass_in(effects: [Unit], source: Unit) -> Patch<Unit> {
+fn bass_in(effects: [Unit], source: Unit, effects_fade_in: Frames? = none) -> Patch<Unit> {
   var patch = Patch<Unit>.new(), inside: legato.UnitId? = none
-  for effect in effects { inside = patch.add(effect, name: "space", inside) }
+  for effect in effects {
+    inside = patch.add(effect, name: "space", inside, fade_in: effects_fade_in)
+  }
+
   _ = patch.add_global(source, "bass", inside)
   patch
 }
@@ -244,4 +248,76 @@ test "no run of moves makes a click, however they're timed" {
   }
 
   expect largest_step(heard) <= 0.016 and heard.any(sample => sample > 0.1)
+}
+
+test "a riff with a fade-in of 0 plays its first note in full" {
+  var patch = Patch<Unit>.new()
+  _ = patch.add(riff([45, 52, 48, 55], 6000), fade_in: 0)
+  var synth = playing(patch)
+  heard = synth.listen(235)
+  for at in 0..6000 { expect (heard[at] - heard[24_000 + at]).abs() <= 0.00001 }
+  expect heard[..6000].any(sample => sample.abs() > 0.2)
+}
+
+test "moving a drone back into fading filters makes no click, however short their fade-in is" {
+  drone: Unit = :drone(Drone { pitch: 45 })
+  filters = List.filled(each(1, 2), filter(F64.infinity()))
+  wrapped = bass_in(filters, drone, effects_fade_in: each(0, 2, 1000))
+  var synth = playing(wrapped)
+  var heard = synth.listen(100)
+  synth.evaluate(bass_in([], drone))
+  heard.append(synth.listen(each(20, 47, 48)))
+  synth.evaluate(wrapped)
+  heard.append(synth.listen(100))
+  expect largest_step(heard) <= 0.016
+}
+
+test "no run of moves makes a click, whatever fade-ins the effects have" {
+  var rng = random.new(each(0..8)), synth = Synth.new(32), heard = List<F32>()
+  source = random_source(edit rng)
+  effects = List.filled_by(2, _ => random_effect(edit rng))
+  for _ in 0..60 {
+    around = List.filled_by(rng.below(3), _ => effects[rng.below(2)])
+    synth.evaluate(bass_in(around, source, effects_fade_in: [0, 0, 300, 48_000][rng.below(4)]))
+    heard.append(synth.listen(rng.below([3, 60, 200][rng.below(3)])))
+  }
+
+  expect largest_step(heard) <= 0.016 and heard.any(sample => sample > 0.1)
+}
+
+test "a new filter with a fade-in of 0 passes all of a sound that moves into it" {
+  drone: Unit = :drone(Drone { pitch: 45 })
+  var edited = playing(bass_in([], drone)), untouched = playing(bass_in([], drone))
+  expect edited.listen(100) == untouched.listen(100)
+  edited.evaluate(bass_in([filter(F64.infinity())], drone, effects_fade_in: 0))
+  (heard, expected) = (edited.listen(100), untouched.listen(100))
+  for at, sample in heard { expect (sample - expected[at]).abs() <= 0.00001 }
+}
+
+test "with nothing moving, a filter and a riff that return with a fade-in of 0 are heard at once" {
+  var patch = Patch<Unit>.new()
+  _ = patch.add(riff([45], 6000), inside: patch.add(filter(F64.infinity()), fade_in: 0), fade_in: 0)
+  var edited = playing(patch), untouched = playing(patch)
+  edited.evaluate(Patch.new())
+  expect edited.listen(47) != untouched.listen(47)
+  edited.evaluate(patch)
+  (heard, expected) = (edited.listen(20), untouched.listen(20))
+  for at, sample in heard { expect (sample - expected[at]).abs() <= 0.00001 }
+}
+
+test "a new filter makes no click where a moving drone still has a share" {
+  drone: Unit = :drone(Drone { pitch: 45 })
+  wrapped = bass_in([filter(F64.infinity())], drone, effects_fade_in: 0)
+  var synth = playing(wrapped)
+  _ = synth.listen(100)
+
+  // The drone comes back at the top, so its share of the filter outlasts the filter.
+  synth.evaluate(Patch.new())
+  _ = synth.listen(47)
+  synth.evaluate(bass_in([], drone))
+  var heard = synth.listen(each(48, 49, 50))
+  expect synth.units.size() == 1
+  synth.evaluate(wrapped)
+  heard.append(synth.listen(100))
+  expect largest_step(heard) <= 0.016
 }
