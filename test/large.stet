@@ -1,6 +1,6 @@
 // Runs patches that are far wider and deeper than a performer's through a table that they fill.
 
-import legato { NoRoom, Patch, Sound, Table, UnitId, master_bus }
+import legato { Frames, NoRoom, Patch, Sound, Table, UnitId, master_bus }
 
 const size = 200_000
 
@@ -12,10 +12,10 @@ Tally is Sound {
 
 type Shape = wide | deep
 
-fn declare(shape: Shape, kind: Int) -> Patch<Tally> {
+fn declare(shape: Shape, kind: Int, fade_in: Frames? = none) -> Patch<Tally> {
   var patch = Patch<Tally>.new(), parent: UnitId? = none
   for _ in 0..size {
-    id = patch.add(Tally { kind }, inside: parent)
+    id = patch.add(Tally { kind }, inside: parent, fade_in: fade_in)
     if shape is :deep { parent = id }
   }
 
@@ -44,7 +44,25 @@ fn is_refused(edit units: Table<Tally, Int>, patch: Patch<Tally>) -> Bool {
   false
 }
 
+fn count_at_half_gain(edit units: Table<Tally, Int>, frame: Frames) -> Int {
+  var count = 0
+  units.each((voice, _, _) => if voice.gain(frame) == 0.5 { count += 1 })
+  count
+}
+
+fn rise_over_own_lengths(shape: Shape) {
+  var units = Table<Tally, Int>.new(2 * size, fade_in: 0, fade_out: 256)
+  units.apply(declare(shape, kind: 0, fade_in: 1024), _ => 0)
+  confirm(count_at_half_gain(edit units, 512) == size, "every unit rises over its own length")
+
+  units.apply(Patch.new(), _ => 0)
+  units.advance(128)
+  units.apply(declare(shape, kind: 1, fade_in: 0), _ => 0)
+  confirm(count_at_half_gain(edit units, 64) == size, "each rises until the other kind has gone")
+}
+
 fn main() {
+  for shape in Shape.all { rise_over_own_lengths(shape) }
   for shape in Shape.all {
     var units = Table<Tally, Int>.new(2 * size, fade_in: 0, fade_out: 256)
     first = declare(shape, kind: 0)
