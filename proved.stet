@@ -13,10 +13,16 @@ pub Tone is Sound {
 
 pub type Tapes = Table<Tone, List<Int>>
 
-pub fn declare(edit patch: Patch<Tone>, tone: Tone, name: Str?, inside: UnitId?) -> UnitId {
+pub fn declare(
+  edit patch: Patch<Tone>,
+  tone: Tone,
+  name: Str?,
+  inside: UnitId?,
+  fade_in: Frames?,
+) -> UnitId {
   claim if succeeds { result.kind == tone.kind }
 
-  patch.add(tone, name, inside)
+  patch.add(tone, name, inside, fade_in)
 }
 
 pub fn look_up(units: Tapes, id: UnitId) -> read List<Int>? {
@@ -156,6 +162,22 @@ pub fn move(
     and units.get(moved_parent) == before.0
     and before.1 is not none
     and units.get(moved_child) == before.1
+}
+
+pub fn start_alone(
+  edit units: Tapes,
+  take patch: Patch<Tone>,
+  tone: Tone,
+  fade_in: Frames,
+) -> UnitId {
+  // Whatever else is in the patch, a newcomer with its path to itself gets exactly its own length.
+  claim if succeeds and not (old units).has(result) and not (old units).has_other_kind(result) {
+    units.rise_left(result) == fade_in
+  }
+
+  id = patch.add(tone, fade_in: fade_in)
+  units.apply(patch, _ => [])
+  id
 }
 
 pub type Step = evaluate(Patch<Tone>) | play(UnitId) | advance(Frames) | reclaim

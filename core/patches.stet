@@ -42,8 +42,9 @@ pub type Patch<S: Sound> {
   claim @branches.get(root)?.kind is none
   claim every node in @nodes { @branches.get(node.id.path)?.kind == node.id.kind }
 
-  // Only the patch's own paths have hosts.
+  // Only the patch's own paths have hosts or fade-ins.
   claim every path: UnitPath { not @hosts.has(path) or @branches.has(path) }
+  claim every path: UnitPath { not @fade_ins.has(path) or @branches.has(path) }
 
 pub type PatchError = duplicate_name(Text) | unknown_parent | global_name_clash(Text)
 
@@ -100,6 +101,13 @@ pub fn Patch.add(
   claim if succeeds {
     every path: UnitPath {
       @unnamed_in(path) == (old self).unnamed_in(path) + Int(name is none and path == above)
+    }
+  }
+
+  // It has the fade-in that it's given, or none, and no other unit's is changed.
+  claim if succeeds {
+    every path: UnitPath {
+      @fade_in_at(path) == if path == result.path { fade_in } else { (old self).fade_in_at(path) }
     }
   }
 
@@ -161,6 +169,13 @@ pub fn Patch.add_global(
     }
   }
 
+  // It has the fade-in that it's given, or none, and no other unit's is changed.
+  claim if succeeds {
+    every path: UnitPath {
+      @fade_in_at(path) == if path == result.path { fade_in } else { (old self).fade_in_at(path) }
+    }
+  }
+
   // It takes no position.
   claim every path: UnitPath { @unnamed_in(path) == (old self).unnamed_in(path) }
 
@@ -217,6 +232,9 @@ pub spec fn Patch.feeds(self, path: UnitPath, place: UnitPath) -> Bool {
 
 // The path of the unit that this one is inside by a global name, or the root if there's none.
 pub spec fn Patch.host_of(self, id: UnitId) -> UnitPath { @hosts.get(id.path) else root }
+
+// The fade-in of the unit with this path, or none if it has none of its own.
+pub spec fn Patch.fade_in_at(self, path: UnitPath) -> Frames? { @fade_ins.get(path) }
 
 // Whether no unit is inside another by a global name.
 pub spec fn Patch.is_tree(self) -> Bool { @hosts.is_empty() }

@@ -150,8 +150,12 @@ internal fn Roster.admit(edit self, nodes: [Node], fade_ins: FadeIns) {
 
   // A playing unit goes on with its rise, and any other of the patch's begins a whole one.
   claim every node in nodes {
-    whole = if before.has_other_kind(node.id) { @fade_out } else { @fade_in }
-    @rise_left(node.id) == (before.rise_left(node.id) else whole)
+    if before.rise_left(node.id) is none {
+      @rise_left(node.id) is some(length)
+        and before.is_whole_rise(node.id, fade_ins.get(node.id.path), length)
+    } else {
+      identical(@fade_of(node.id), before.fade_of(node.id))
+    }
   }
 
   // A unit that's left out goes on with its fade, or begins a whole one.
@@ -326,7 +330,7 @@ fn Roster.choose_rises(edit self, nodes: [Node], fade_ins: FadeIns) {
   claim @rises.size == old @rises.size
   claim every at, node in nodes {
     if @units[@next_ranking[at]].fade.is_out {
-      @rises[at] == if @has_other_kind(node.id) { @fade_out } else { @fade_in }
+      @is_whole_rise(node.id, fade_ins.get(node.id.path), @rises[at])
     }
   }
 
@@ -358,8 +362,26 @@ fn Roster.rise_length(self, id: UnitId) -> Frames {
 // has to be gone before the rise ends, or the total would pass 1. Their gains aren't read, since
 // those depend on their own fade-ins.
 fn Roster.own_rise_length(self, id: UnitId, own: Frames) -> Frames {
+  proved require @is_searchable()
+  claim @is_own_rise(id, own, result)
+
   var length = own
-  for slot in @index.near(id.path) {
+  near = @index.near(id.path)
+  prove every slot in @in_use() { @rival_fade(slot, id) is none or near.has(slot) }
+  prove every slot in near {
+    slot < @units.size and @in_use().has(slot) == not @is_vacant(slot)
+  }
+
+  for at, slot in near {
+    invariant length >= own
+    invariant length == own
+      or any rival in @in_use() { @rival_fade(rival, id)?.ends == @now + length }
+    invariant every seen in near[..at] {
+      if not @is_vacant(seen) and @rival_fade(seen, id) is some(fade) {
+        fade.is_out and fade.ends <= @now + length
+      }
+    }
+
     other = @id_in(slot)
     if other.path != id.path or other.kind == id.kind or @is_vacant(slot) { continue }
     fade = @units[slot].fade

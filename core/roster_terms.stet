@@ -27,6 +27,37 @@ internal spec fn Roster.has_other_kind(self, id: UnitId) -> Bool {
   }
 }
 
+// The line that a unit's gain follows.
+internal spec fn Roster.fade_of(self, id: UnitId) -> Fade? { @units.get(try @slot_of(id))?.fade }
+
+// The fade in this slot, if its unit is of another kind at this one's path.
+spec fn Roster.rival_fade(self, slot: Slot, id: UnitId) -> Fade? {
+  other = try @indexed_ids.get(slot)
+  if other.path == id.path and other.kind != id.kind { @units.get(slot)?.fade } else { none }
+}
+
+// Whether this is how long a unit should take to rise, if it starts or returns now.
+internal spec fn Roster.is_whole_rise(self, id: UnitId, own: Frames?, length: Int) -> Bool {
+  match own {
+    none => length == if @has_other_kind(id) { @fade_out } else { @fade_in }
+    some(wanted) => @is_own_rise(id, wanted, length)
+  }
+}
+
+// A swap takes `fade_out`. Any other rise is the shortest that's at least as long as the unit's own
+// length, and as what's left of each other kind's fade.
+spec fn Roster.is_own_rise(self, id: UnitId, own: Frames, length: Int) -> Bool {
+  if any slot in @in_use() { @rival_fade(slot, id) is some(fade) and not fade.is_out } {
+    length == @fade_out
+  } else {
+    length >= own
+      and (every slot in @in_use() {
+        if @rival_fade(slot, id) is some(fade) { fade.ends <= @now + length }
+      })
+      and (length == own or any slot in @in_use() { @rival_fade(slot, id)?.ends == @now + length })
+  }
+}
+
 // The path that has this number.
 internal spec fn Roster.path_at(self, number: Int) -> UnitPath? {
   @units.get(try @index.listed().get(number))?.node.id.path
@@ -113,7 +144,7 @@ spec fn is_seated(before: Unit, after: Unit, node: Node, ends: Int) -> Bool {
   is_playing = before.fate is not :started and not before.fade.is_out
   after.fate == before.fate
     and not after.fade.is_out
-    and after.fade.ends == (if is_playing { before.fade.ends } else { ends })
+    and (if is_playing { identical(after.fade, before.fade) } else { after.fade.ends == ends })
     and after.node.id == if before.fate is :started { node.id } else { before.node.id }
 }
 

@@ -133,13 +133,22 @@ pub fn Table.apply(edit self, patch: Patch<S>, start: fn(S) -> State) fails NoRo
     }
   }
 
-  // A playing unit goes on with its rise. One that starts or returns begins a whole one, which
-  // lasts as long as a fade out if another kind is at its path.
+  // A playing unit goes on with its rise, along the same line, whatever fade-in it's given.
   claim if succeeds {
     every node in patch.nodes {
-      is_swap = before.has_other_kind(node.id)
-      whole = if is_swap { @fade_length() } else { @fade_in_length() }
-      @rise_left(node.id) == (before.rise_left(node.id) else whole)
+      if before.rise_left(node.id) is some(left) {
+        @rise_left(node.id) == left and identical(@fade_of(node.id), before.fade_of(node.id))
+      }
+    }
+  }
+
+  // One that starts or returns begins a whole rise, which no other unit's fade-in has a part in.
+  claim if succeeds {
+    every node in patch.nodes {
+      if before.rise_left(node.id) is none {
+        @rise_left(node.id) is some(length)
+          and before.roster.is_whole_rise(node.id, patch.fade_in_at(node.id.path), length)
+      }
     }
   }
 
@@ -401,6 +410,9 @@ pub spec fn Table.frames_left(self, id: UnitId) -> Int? { @roster.frames_left(id
 
 // How much longer a unit's gain will rise, or none if the running patch doesn't have it.
 pub spec fn Table.rise_left(self, id: UnitId) -> Int? { @roster.rise_left(id) }
+
+// The line that a unit's gain follows.
+spec fn Table.fade_of(self, id: UnitId) -> Fade? { @roster.fade_of(id) }
 
 // Whether a unit of another kind is playing or fading at this one's path.
 pub spec fn Table.has_other_kind(self, id: UnitId) -> Bool { @roster.has_other_kind(id) }
