@@ -44,6 +44,26 @@ To make real sound, start from demo/synth.stet, a synthesizer with echoes and fi
 
     stet build demo/main.stet -o tmp/demo && tmp/demo tmp/set.wav
 
+## A sound's own fade-in
+Any unit can be declared with a fade-in of its own, in frames, in place of the table's. With the demo's synthesizer, here's a riff that comes in at once, beside a pad that swells over a bar:
+
+```stet
+riff: Unit = :pluck(Pluck { pitches: [45, 52, 48, 55], note_frames: 6000 })
+
+var patch = Patch<Unit>.new()
+_ = patch.add(riff, name: "bass", fade_in: 0)
+_ = patch.add(:drone(Drone { pitch: 57 }), name: "pad", fade_in: 96_000)
+synth.evaluate(patch)
+```
+
+The length counts in the edit that starts the unit, or brings it back during its fade. An edit that keeps a playing unit leaves its rise alone, whatever length it gives. The units inside it don't inherit the length, though their sound still goes through its gain. Fades out and moves take `fade_out` as usual.
+
+**The limit: another kind at the same path.** So that the level there holds:
+- A swap, or its undo, takes `fade_out` whatever the unit's own length is.
+- If the other kind was already fading, the unit rises over its own length, or until the other has gone if that's longer.
+
+A unit that comes in quickly on a sound that's already going, as when it returns with a fade-in of 0, can click. The `Fader` in demo/synth.stet smooths that over 2,400 frames where the sound is in the middle of a move, and nowhere else.
+
 ## Moving a sound
 Putting an effect around a sound changes the sound's path, so it restarts. To keep it going, declare it with a global name. It then has the path of a top unit of that name, wherever it stands. With the demo's synthesizer:
 
@@ -74,8 +94,8 @@ A set with no global names is never refused for a loop.
 ## The calls
 | Call | What it does |
 |-|-|
-| `patch.add(sound, name:, inside:)` | Declares a unit and returns its id. Without a name, it's known by its position among its unnamed siblings. Fails if a sibling has that name, if it's at the top and that's a global name, or if no unit of this patch has the parent's id. |
-| `patch.add_global(sound, name, inside:)` | The same with a global name, which takes no position. Fails if that's already a global name or a top unit's, or the parent isn't in this patch. |
+| `patch.add(sound, name:, inside:, fade_in:)` | Declares a unit and returns its id. Without a name, it's known by its position among its unnamed siblings. Without a `fade_in`, it has the table's. Fails if a sibling has that name, if it's at the top and that's a global name, or if no unit of this patch has the parent's id. |
+| `patch.add_global(sound, name, inside:, fade_in:)` | The same with a global name, which takes no position. Fails if that's already a global name or a top unit's, or the parent isn't in this patch. |
 | `units.apply(patch, start)` | Replaces the running patch, and calls `start` for each newcomer's state. Fails with `NoRoom` if the new units, the fading ones and the places being left don't all fit, or else with `Loop`, and then changes nothing. |
 | `units.each(play)` | Visits every playing or fading unit, after all that feeds it, with its voice, sound and state. |
 | `units.each_with_shares(play)` | The same, with the unit's shares too. |
@@ -85,7 +105,7 @@ A set with no global names is never refused for a loop.
 
 **Playing a block.** Keep `capacity + 1` buffers, and clear the first `units.bus_count()`. Each unit reads the buffer `voice.input`, multiplies what it makes by `voice.gain(frame)`, and adds that to the buffer `voice.output`. If units can move, then for each of its shares it instead adds that times `share.level(frame)` to the buffer `share.output`. The mix is then in the buffer `master_bus`. Fading units stay wired in this way.
 
-**Swapping a unit.** A unit that changes kind crossfades with its replacement, which rises over `fade_out` and not `fade_in`. From full gain, their gains add up to 1 throughout, even if you undo the swap. A run of quick swaps may dip below 1, but never swells above it.
+**Swapping a unit.** A unit that changes kind crossfades with its replacement, which rises over `fade_out` and not the table's `fade_in` or its own. From full gain, their gains add up to 1 throughout, even if you undo the swap. A run of quick swaps may dip below 1, but never swells above it.
 
 **Changing a sound.** A unit that's kept gets its new sound at once, with no fade, so it's up to you to smooth the change. demo/synth.stet shows how: a `Note` finishes as it began, and a `Glide` takes a feedback or a cutoff to its new value over 2,400 frames.
 
@@ -118,7 +138,9 @@ The claims are on `Patch.add`, `Patch.add_global` and the table's calls, and pro
 - Its only other refusal is for a real loop, through the path of a unit of the patch that it names. A set with no global names is never refused for a loop, and needs slots only for its units.
 - A refused edit leaves the table exactly as it was.
 - A deleted unit stays until `fade_out` frames have passed, whatever other edits come, unless it's declared again. The `advance` that ends its fade removes it and frees its slot. No other unit is ever removed.
-- A unit that starts or returns is given `fade_out` frames to rise if another kind is playing or fading at its path, and otherwise `fade_in`. No edit that keeps it moves the end of its rise, which never comes before the other units at its path have gone. The gains along the way are only tested.
+- A unit with no fade-in of its own that starts or returns is given `fade_out` frames to rise if another kind is playing or fading at its path, and otherwise `fade_in`.
+- One with its own is given `fade_out` frames if another kind is playing at its path. Otherwise it's given the length in that edit, or what's left of the other kinds' fades there if that's longer. No other unit's fade-in has a part in either rule, and declaring one changes no path, kind or count of slots.
+- No edit that keeps a playing unit changes the line that its gain follows, whatever fade-in it gives. A rise never ends before the other units at its path have gone. The gains along the way are only tested.
 - An edit records each unit with a global name where it's declared, and leaves a deleted one where it was. A move begins a fall of `fade_out` frames at the old place, and ends any fall at the new one. No other edit starts, stops or moves the end of a fall. The shares' levels, and how they're handed to you, are only tested.
 
 **Work**
@@ -133,6 +155,6 @@ The claims are on `Patch.add`, `Patch.add_global` and the table's calls, and pro
 - The limits on reads count the calls of `Roster.id_in` and `Fade.has_died_away`, and not other work. test/steady.stet times the whole calls, in tables of 16 and 262,144 units.
 - The claims on `each` and `each_with_shares` end at `play_unit`, a one-line helper. That your closure is then called is only tested.
 
-**Only tested,** mostly against a plain version with no hashing (tests/model.tests): the gains, at every frame and for many lengths of fade; that those at one path add up to no more than 1, and to 1 through a swap from full gain (tests/swaps.tests); the shares at every frame, and that they never jump, add up to no more than 1, and add up to 1 through a move and its undo (tests/moves.tests); that a move alters no gain; the buses, and that each unit plays after all that feeds it; that every loop is refused, and that the named unit's own output is in it; the numbers in a `NoRoom`; that `start` is called once for each newcomer and at no other time; and which states `reclaim` hands back. The demo's tests listen for clicks as units come, go, change and move. test/large.stet fills a table of 400,000 slots, and test/large_moves.stet moves 200,000 units at once.
+**Only tested,** mostly against a plain version with no hashing (tests/model.tests): the gains, at every frame and for many lengths of fade; that those at one path add up to no more than 1, and to 1 through a swap from full gain (tests/swaps.tests); the shares at every frame, and that they never jump, add up to no more than 1, and add up to 1 through a move and its undo (tests/moves.tests); that one unit's fade-in alters no other's gain (tests/fade_ins.tests); that a move alters no gain; the buses, and that each unit plays after all that feeds it; that every loop is refused, and that the named unit's own output is in it; the numbers in a `NoRoom`; that `start` is called once for each newcomer and at no other time; and which states `reclaim` hands back. The demo's tests listen for clicks as units come, go, change and move. test/large.stet fills a table of 400,000 slots, and test/large_moves.stet moves 200,000 units at once.
 
 **Checked at run time:** indexes, the ranges of capacities and lengths, that `fade_out` is at least 1, that no two paths in one patch have the same hash, that an accepted edit has left no loop, and overflow of the frame count, which takes six million years at 48 kHz.
