@@ -125,23 +125,32 @@ While any unit is inside another by a global name, or is leaving a place, `apply
 ## What's proved
 The claims are on `Patch.add`, `Patch.add_global` and the table's calls, and proved.stet has the laws that span several calls.
 
+The proofs cover who keeps which state, what fits, and how long each fade, rise and move lasts. They don't cover what you hear: the gains, the shares' levels, the buses and the demo's sound are only tested.
+
 **State**
-- An edit leaves exactly as it was the state of every unit that's playing or fading, wherever the new patch has that path and kind, or if it leaves it out. So do `advance` and `reclaim`, for each unit that remains. Each of the patch's units gets its new sound, a deleted unit keeps its last one, and each newcomer gets the state that `start` makes from its own sound.
+- No edit changes the state of a unit that's playing or fading, whether it keeps, moves or deletes the unit. Nor do `advance` and `reclaim`, for as long as the unit remains.
+- Each of the patch's units gets its new sound, a deleted unit keeps its last one, and each newcomer gets the state that `start` makes from its own sound.
 - A named unit's path depends only on its name and its parent's path, so reordering its siblings restarts neither it nor what's inside it. An unnamed unit's depends only on its parent's path and the number of unnamed siblings before it.
 - A unit with a global name has the path of a top unit of that name, and takes no position. So wherever it's moved, neither it nor what's inside it restarts.
 - `add` and `add_global` fail if the parent's id isn't in the patch or the patch already has the name's path, and never otherwise. The patch is then as it was.
 - An id has exactly its sound's kind, and no unit ever has a sound of another kind, or is found with a state that was started for one.
 - `get` finds each unit that's playing or fading and no other, returns that unit's state, and never panics. `each` and `each_with_shares` visit each of those units once, with its own sound and state, and keep what you leave in that state.
 
-**Room and fades**
-- An edit is refused for room if its units, those that would be fading, the shares that are falling and its moves to places where a unit has no share outnumber the slots, and never otherwise.
-- Its only other refusal is for a real loop, through the path of a unit of the patch that it names. A set with no global names is never refused for a loop, and needs slots only for its units.
+**Refusals**
+- An edit is refused for room exactly when it needs more slots than the table has. It needs one for each of its units, each unit that would be fading, and each place that a unit would be leaving.
+- Its only other refusal is for a real loop, which goes through the path of the unit that it names.
+- If you never use global names, no edit is refused for a loop, and only playing and fading units take slots.
 - A refused edit leaves the table exactly as it was.
+
+**Fades and moves**
 - A deleted unit stays until `fade_out` frames have passed, whatever other edits come, unless it's declared again. The `advance` that ends its fade removes it and frees its slot. No other unit is ever removed.
-- A unit with no fade-in of its own that starts or returns is given `fade_out` frames to rise if another kind is playing or fading at its path, and otherwise `fade_in`.
-- One with its own is given `fade_out` frames if another kind is playing at its path. Otherwise it's given the length in that edit, or what's left of the other kinds' fades there if that's longer. No other unit's fade-in has a part in either rule, and declaring one changes no path, kind or count of slots.
-- No edit that keeps a playing unit changes the line that its gain follows, whatever fade-in it gives. A rise never ends before the other units at its path have gone. The gains along the way are only tested.
-- An edit records each unit with a global name where it's declared, and leaves a deleted one where it was. A move begins a fall of `fade_out` frames at the old place, and ends any fall at the new one. No other edit starts, stops or moves the end of a fall. The shares' levels, and how they're handed to you, are only tested.
+- A unit that starts or returns rises for as long as its own fade-in in that edit, or the table's `fade_in` if it has none. No other unit's fade-in affects that length. There are two exceptions:
+  - If it replaces a playing unit of another kind, it takes `fade_out`.
+  - If other kinds are only fading at its path, a unit with no fade-in of its own takes `fade_out`. One with its own takes that, or until they've gone if that's longer.
+- A rise never ends before the other units at its path have gone.
+- An edit that keeps a playing unit leaves its rise alone, whatever fade-in it gives. Declaring a fade-in changes no path, kind or count of slots.
+- An edit puts each unit with a global name where it's declared, and leaves a deleted one where it was.
+- After a move, a unit goes on leaving its old place for `fade_out` frames, unless it's moved back there. No other edit changes that time.
 
 **Work**
 - However large the table is, the search in `get`, `voice` or `shares` reads at most 33 ids and one fade, and the one in `advance` reads at most 32 fades.
@@ -155,6 +164,13 @@ The claims are on `Patch.add`, `Patch.add_global` and the table's calls, and pro
 - The limits on reads count the calls of `Roster.id_in` and `Fade.has_died_away`, and not other work. test/steady.stet times the whole calls, in tables of 16 and 262,144 units.
 - The claims on `each` and `each_with_shares` end at `play_unit`, a one-line helper. That your closure is then called is only tested.
 
-**Only tested,** mostly against a plain version with no hashing (tests/model.tests): the gains, at every frame and for many lengths of fade; that those at one path add up to no more than 1, and to 1 through a swap from full gain (tests/swaps.tests); the shares at every frame, and that they never jump, add up to no more than 1, and add up to 1 through a move and its undo (tests/moves.tests); that one unit's fade-in alters no other's gain (tests/fade_ins.tests); that a move alters no gain; the buses, and that each unit plays after all that feeds it; that every loop is refused, and that the named unit's own output is in it; the numbers in a `NoRoom`; that `start` is called once for each newcomer and at no other time; and which states `reclaim` hands back. The demo's tests listen for clicks as units come, go, change and move. test/large.stet fills a table of 400,000 slots, and test/large_moves.stet moves 200,000 units at once.
+**Only tested,** mostly against a plain version with no hashing (tests/model.tests):
+- The gains at every frame, for many lengths of fade. Those at one path add up to no more than 1, and to 1 through a swap from full gain (tests/swaps.tests). One unit's fade-in alters no other's gain (tests/fade_ins.tests), and a move alters none.
+- The shares that you're handed, at every frame. They never jump, add up to no more than 1, and add up to 1 through a move and its undo (tests/moves.tests).
+- The buses, and that each unit plays after all that feeds it.
+- That every loop is refused, that the named unit's own output is in it, and the numbers and advice in a `NoRoom`.
+- That `start` is called once for each newcomer and at no other time, and which states `reclaim` hands back.
+- The demo's sound. Its tests listen for clicks as units come, go, change and move, and REVIEWS.md has cases that they miss.
+- Large tables. test/large.stet fills one of 400,000 slots, and test/large_moves.stet moves 200,000 units at once.
 
 **Checked at run time:** indexes, the ranges of capacities and lengths, that `fade_out` is at least 1, that no two paths in one patch have the same hash, that an accepted edit has left no loop, and overflow of the frame count, which takes six million years at 48 kHz.
