@@ -69,11 +69,12 @@ fn only(unit: Unit) -> Patch<Unit> {
 }
 
 fn playing(patch: Patch<Unit>) -> Synth {
-  var synth = Synth.new(8)
+  var synth = Synth.new(16)
   synth.evaluate(patch)
   synth
 }
 
+fn drone(pitch: Int) -> Unit { :drone(Drone { pitch }) }
 fn riff(pitches: [Int], note_frames: Int) -> Unit { :pluck(Pluck { pitches, note_frames }) }
 fn filter(cutoff_hz: F64) -> Unit { :lowpass(Lowpass { cutoff_hz }) }
 fn echo(delay_frames: Int, feedback: F32) -> Unit { :echo(Echo { delay_frames, feedback }) }
@@ -228,12 +229,12 @@ test "a riff that's moved into an open filter goes on as if it hadn't been" {
 }
 
 test "a drone neither clicks nor drops out as a filter is put around it and taken away" {
-  drone: Unit = :drone(Drone { pitch: 45 })
-  var synth = playing(bass_in([], drone))
+  bass = drone(45)
+  var synth = playing(bass_in([], bass))
   before = synth.listen(149)
-  synth.evaluate(bass_in([filter(F64.infinity())], drone))
+  synth.evaluate(bass_in([filter(F64.infinity())], bass))
   var heard = synth.listen(200)
-  synth.evaluate(bass_in([], drone))
+  synth.evaluate(bass_in([], bass))
   heard.append(synth.listen(200))
   expect largest_step(before + heard) <= 0.016
   for at in 0..=heard.size - 440 { expect heard[at..at + 440].any(sample => sample > 0.1) }
@@ -260,12 +261,12 @@ test "a riff with a fade-in of 0 plays its first note in full" {
 }
 
 test "moving a drone back into fading filters makes no click, however short their fade-in is" {
-  drone: Unit = :drone(Drone { pitch: 45 })
+  bass = drone(45)
   filters = List.filled(each(1, 2), filter(F64.infinity()))
-  wrapped = bass_in(filters, drone, effects_fade_in: each(0, 2, 1000))
+  wrapped = bass_in(filters, bass, effects_fade_in: each(0, 2, 1000))
   var synth = playing(wrapped)
   var heard = synth.listen(100)
-  synth.evaluate(bass_in([], drone))
+  synth.evaluate(bass_in([], bass))
   heard.append(synth.listen(each(20, 47, 48)))
   synth.evaluate(wrapped)
   heard.append(synth.listen(100))
@@ -286,10 +287,10 @@ test "no run of moves makes a click, whatever fade-ins the effects have" {
 }
 
 test "a new filter with a fade-in of 0 passes all of a sound that moves into it" {
-  drone: Unit = :drone(Drone { pitch: 45 })
-  var edited = playing(bass_in([], drone)), untouched = playing(bass_in([], drone))
+  bass = drone(45)
+  var edited = playing(bass_in([], bass)), untouched = playing(bass_in([], bass))
   expect edited.listen(100) == untouched.listen(100)
-  edited.evaluate(bass_in([filter(F64.infinity())], drone, effects_fade_in: 0))
+  edited.evaluate(bass_in([filter(F64.infinity())], bass, effects_fade_in: 0))
   (heard, expected) = (edited.listen(100), untouched.listen(100))
   for at, sample in heard { expect (sample - expected[at]).abs() <= 0.00001 }
 }
@@ -306,18 +307,103 @@ test "with nothing moving, a filter and a riff that return with a fade-in of 0 a
 }
 
 test "a new filter makes no click where a moving drone still has a share" {
-  drone: Unit = :drone(Drone { pitch: 45 })
-  wrapped = bass_in([filter(F64.infinity())], drone, effects_fade_in: 0)
+  bass = drone(45)
+  wrapped = bass_in([filter(F64.infinity())], bass, effects_fade_in: 0)
   var synth = playing(wrapped)
   _ = synth.listen(100)
 
   // The drone comes back at the top, so its share of the filter outlasts the filter.
   synth.evaluate(Patch.new())
   _ = synth.listen(47)
-  synth.evaluate(bass_in([], drone))
+  synth.evaluate(bass_in([], bass))
   var heard = synth.listen(each(48, 49, 50))
   expect synth.units.size() == 1
   synth.evaluate(wrapped)
   heard.append(synth.listen(100))
   expect largest_step(heard) <= 0.016
+}
+
+const second = sample_rate / block_size  // In blocks
+
+fn minus(samples: [F32], others: [F32]) -> List<F32> {
+  require samples.size == others.size
+
+  List.filled_by(samples.size, at => samples[at] - others[at])
+}
+
+fn is_silent(samples: [F32]) -> Bool { samples.all(sample => sample.abs() < 0.00001) }
+fn is_close(heard: [F32], expected: [F32]) -> Bool { is_silent(minus(heard, expected)) }
+
+// Makes an edit, and returns what the performer is told if it's refused.
+fn Synth.refusal(edit self, patch: Patch<Unit>) -> Text? {
+  @evaluate(patch) catch refused { return "{refused}" }
+  none
+}
+
+fn beside_other(effect: Unit) -> Patch<Unit> {
+  var patch = drones([45], effect)
+  _ = patch.add(drone(57), name: "other")
+  patch
+}
+
+test "an edit with a mistyped feedback or cutoff is refused whole, and says why" {
+  (good, mistyped, message) = each(
+    (short_echo, echo(300, 5.0), "a feedback must be from -1 to 1, and this one is 5"),
+    (short_echo, echo(300, 1.1), "a feedback must be from -1 to 1, and this one is 1.1"),
+    (short_echo, echo(300, -5.0), "a feedback must be from -1 to 1, and this one is -5"),
+    (short_echo, echo(300, F32.nan()), "a feedback must be from -1 to 1, and this one is NaN"),
+    (filter(400.0), filter(-400.0), "a cutoff must be from 0 to infinity, and this one is -400"),
+    (filter(400.0), filter(F64.nan()), "a cutoff must be from 0 to infinity, and this one is NaN"),
+  )
+
+  var edited = playing(beside_other(good)), untouched = playing(beside_other(good))
+  expect edited.listen(200) == untouched.listen(200)
+  expect edited.refusal(drones([45], effect: mistyped)) == message
+  expect edited.listen(second) == untouched.listen(second)
+}
+
+test "the mix comes back from a feedback or a cutoff at the end of its range" {
+  (usual, extreme, blocks) = each(
+    (short_echo, echo(300, 1.0), 10 * second),
+    (short_echo, echo(300, -1.0), 10 * second),
+    (filter(400.0), filter(0.0), second),
+    (filter(400.0), filter(F64.infinity()), second),
+  )
+
+  var edited = playing(beside_other(usual)), untouched = playing(beside_other(usual))
+  _ = edited.listen(200)
+  edited.evaluate(beside_other(extreme))
+  _ = edited.listen(blocks)
+  edited.evaluate(beside_other(usual))
+  _ = edited.listen(2 * second)
+  _ = untouched.listen(200 + blocks + 2 * second)
+  expect is_close(edited.listen(second), untouched.listen(second))
+}
+
+test "an edit with a mistyped pitch is refused, and says why" {
+  (mistyped, pitch) =
+    each((drone(440), 440), (drone(128), 128), (drone(-1), -1), (riff([45, 20_000], 6000), 20_000))
+
+  var edited = playing(bass_in([], drone(45))), untouched = playing(bass_in([], drone(45)))
+  expect edited.listen(575) == untouched.listen(575)
+  message = edited.refusal(bass_in([], mistyped))
+  expect message == "a pitch must be from 0 to 127, and this one is {pitch}"
+  expect edited.listen(second) == untouched.listen(second)
+}
+
+// Listens to a drone for a second, and counts its peaks.
+fn Synth.hertz(edit self) -> Int {
+  heard = @listen(second + 1)
+  var peaks = 0
+  for at in 0..sample_rate { peaks += Int(heard[at] < 0.1 <= heard[at + 1]) }
+  peaks
+}
+
+test "a drone is back in tune after the lowest or the highest pitch" {
+  var synth = playing(bass_in([], drone(45)))
+  _ = synth.listen(575)
+  synth.evaluate(bass_in([], drone(each(0, 127))))
+  _ = synth.listen(5 * second)
+  synth.evaluate(bass_in([], drone(45)))
+  expect synth.hertz() == 110
 }
