@@ -407,3 +407,57 @@ test "a drone is back in tune after the lowest or the highest pitch" {
   synth.evaluate(bass_in([], drone(45)))
   expect synth.hertz() == 110
 }
+
+// Any number that a performer could type for a setting.
+type Typed = feedback(F32) | cutoff(F64) | drone_pitch(Int) | riff_pitch(Int)
+
+// The ranges that README.md gives.
+fn Typed.is_in_range(self) -> Bool {
+  match self {
+    :feedback(feedback) => feedback.abs() <= 1.0
+    :cutoff(hertz) => not hertz.is_nan() and not (hertz < 0.0)
+    :drone_pitch(pitch) | :riff_pitch(pitch) => pitch is 0..=127
+  }
+}
+
+// A source, inside an echo, inside a filter. All the other settings are sensible.
+fn patch_with(typed: Typed?) -> Patch<Unit> {
+  var source = drone(45), inner = echo(30, 0.5), outer = filter(400.0)
+  match typed {
+    none => {}
+    some(:feedback(feedback)) => inner = echo(30, feedback)
+    some(:cutoff(hertz)) => outer = filter(hertz)
+    some(:drone_pitch(pitch)) => source = drone(pitch)
+    some(:riff_pitch(pitch)) => source = riff([52, pitch], 600)
+  }
+
+  bass_in([outer, inner], source)
+}
+
+fn expect_no_lasting_harm(typed: Typed) {
+  var edited = playing(patch_with(none)), untouched = playing(patch_with(none))
+  expect edited.listen(10) == untouched.listen(10)
+  is_refused = edited.refusal(patch_with(typed)) is not none
+  heard = edited.listen(100)
+  expect heard.all(sample => sample.is_finite())
+  if is_refused { expect heard == untouched.listen(100) }
+
+  // Once it's corrected, the drone is back, and in tune.
+  edited.evaluate(bass_in([], drone(45)))
+  _ = edited.listen(100)
+  expect edited.hertz() == 110
+  expect is_refused == not typed.is_in_range()
+}
+
+test "whatever is typed for a setting, it's refused or does no lasting harm" (typed: Typed) {
+  expect_no_lasting_harm(typed)
+}
+
+test "that holds at the very ends of the ranges, and of the numbers" {
+  expect_no_lasting_harm(match each(0..4) {
+    0 => :feedback(each(F32(1), -1.0) * each(F32(1), 1.0000001, F32.infinity(), F32.nan()))
+    1 => :cutoff(each(1.0, -1.0) * each(0.0, 1e-300, F64.max_value(), F64.infinity(), F64.nan()))
+    2 => :drone_pitch(each(Int.min_value(), -1, 0, 127, 128, Int.max_value()))
+    else => :riff_pitch(each(Int.min_value(), -1, 0, 127, 128, Int.max_value()))
+  })
+}
