@@ -7,7 +7,7 @@
 1. A sound that I leave at the same path, and of the same kind, carries on exactly where it was.
 2. I can reorder named sounds, and neither they nor anything inside them restarts.
 3. No sound ever gets the state of another kind of sound.
-4. An edit that's refused changes nothing, and one that fits is never refused, unless sound would go round in a loop. A set with no global names is never refused for a loop.
+4. An edit that's refused changes nothing, and one that fits is never refused, unless sound would go round in a loop or rule 15 applies. A set with no global names is never refused for a loop.
 5. A sound that I delete plays its whole fade, and then gives its slot back.
 6. The table never makes the audio drop out: lookups and cleanup take bounded work, however many moves end at once, and never allocate. Nor does a move.
 7. However I swap, delete and undo, the gains of the units at one path never add up to more than 1, apart from rounding.
@@ -18,6 +18,7 @@
 12. Every unit is played after all that feeds it, including what's moving away from it.
 13. Giving a playing sound a fade-in of its own, changing it or taking it away never restarts the sound or disturbs its gain.
 14. One sound's fade-in never changes how another sound comes in.
+15. In the demo's synthesizer, a mistyped feedback, cutoff or pitch is refused, and changes not one sample.
 
 ## Other rules
 - Siblings can't share a name even if their kinds differ, since their children's paths would be the same. Names are compared byte for byte, and may be empty or of any length.
@@ -46,5 +47,6 @@
 - A block need only get cheaper at the next edit. Until then `each` steps over the removed units, and `bus_count` still counts their buses. With clearing those, that's about 5 µs a block after 1,024 units, and 1 ms after 65,536.
 - In the demo's synthesizer, a note that's sounding finishes with the pitch and length that it began with, and the next follows the new riff. The riff keeps its count of notes, so note number n, from 0, has the pitch at n modulo the number of pitches.
 - There a changed feedback or cutoff glides to its new value in 2,400 frames. If it's changed again on the way, it goes on from where it had got to. A newcomer starts at its declared value.
+- There settings are checked before room and loops, and a refusal gives the first wrong one in the order of declaring.
 - There an echo of another delay is another kind, and starts with an empty tape. An echo that starts on something already sounding fades its recording in over 2,400 frames, so that its first repeat doesn't click.
 - There a unit that starts or returns where a moving sound already has a share, of it or of a unit inside it, is heard to rise over at least 2,400 frames, however short its own fade-in is (rule 9).

@@ -44,6 +44,14 @@ To make real sound, start from demo/synth.stet, a synthesizer with echoes and fi
 
     stet build demo/main.stet -o tmp/demo && tmp/demo tmp/set.wav
 
+The synthesizer refuses a whole edit if a setting is out of range or isn't a number, and the previous patch plays on. `synth.evaluate` then fails with an `OutOfRange`, whose message gives the setting and its range.
+
+| Setting | Range |
+|-|-|
+| An echo's feedback | -1 to 1. At either end the repeats never die away, so a steady sound can build up |
+| A filter's cutoff | 0 to infinity |
+| Every pitch of a drone or a riff | 0 to 127 |
+
 ## A sound's own fade-in
 Any unit can be declared with a fade-in of its own, in frames, in place of the table's. With the demo's synthesizer, here's a riff that comes in at once, beside a pad that swells over a bar:
 
@@ -96,6 +104,7 @@ A set with no global names is never refused for a loop.
 |-|-|
 | `patch.add(sound, name:, inside:, fade_in:)` | Declares a unit and returns its id. Without a name, it's known by its position among its unnamed siblings. Without a `fade_in`, it has the table's. Fails if a sibling has that name, if it's at the top and that's a global name, or if no unit of this patch has the parent's id. |
 | `patch.add_global(sound, name, inside:, fade_in:)` | The same with a global name, which takes no position. Fails if that's already a global name or a top unit's, or the parent isn't in this patch. |
+| `patch.sounds` | The declared sounds, in order, so that you can check them before an edit. |
 | `units.apply(patch, start)` | Replaces the running patch, and calls `start` for each newcomer's state. Fails with `NoRoom` if the new units, the fading ones and the places being left don't all fit, or else with `Loop`, and then changes nothing. |
 | `units.each(play)` | Visits every playing or fading unit, after all that feeds it, with its voice, sound and state. |
 | `units.each_with_shares(play)` | The same, with the unit's shares too. |

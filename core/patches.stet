@@ -26,7 +26,9 @@ type Branch { kind: Int?, child_depth: Size, unnamed_children: Size = 0 }
 
 pub type Patch<S: Sound> {
   internal readonly nodes: List<Node>,
-  internal readonly sounds: List<S>,
+
+  // The units' sounds, in the order that they were declared.
+  pub readonly sounds: List<S>,
   branches: Map<UnitPath, Branch>,
   internal readonly hosts: Hosts,
   internal readonly fade_ins: FadeIns,

@@ -51,7 +51,7 @@ fn perform(edits: [Edit], frames_each: Int) -> List<F32> {
   var player = Synth.new(capacity: 8), samples = List<F32>()
   for number, Edit { caption, patch } in edits {
     Console.print("{(F64(samples.size) / F64(sample_rate)).to_fixed(1).pad_start(4)} s  {caption}")
-    player.evaluate(patch) catch no_room { Console.print("        refused: {no_room}") }
+    player.evaluate(patch) catch refusal { Console.print("        refused: {refusal}") }
     while samples.size < (number + 1) * frames_each { samples.extend(player.next_block()) }
   }
 
