@@ -461,3 +461,50 @@ test "that holds at the very ends of the ranges, and of the numbers" {
     else => :riff_pitch(each(Int.min_value(), -1, 0, 127, 128, Int.max_value()))
   })
 }
+
+// Plays each patch for its number of blocks.
+fn perform(set: [(Patch<Unit>, Int)]) -> List<F32> {
+  var synth = Synth.new(16), heard = List<F32>()
+  for (patch, blocks) in set {
+    synth.evaluate(patch)
+    heard.append(synth.listen(blocks))
+  }
+
+  heard
+}
+
+test "an undo makes no click as a filter comes back around a changed echo" {
+  var wrapped = Patch<Unit>.new(), bare = Patch<Unit>.new()
+  space = wrapped.add(filter(8000.0), name: "space", fade_in: 0)
+  _ = wrapped.add(drone(45), name: "bass", inside: wrapped.add_global(short_echo, "echo", space))
+  _ = bare.add(drone(45), name: "bass", inside: bare.add_global(echo(400, 0.5), "echo"))
+  expect largest_step(perform([(wrapped, 200), (bare, 46), (wrapped, 200)])) <= 0.016
+}
+
+test "an undo makes no click as an echo comes back with sound on its tape" {
+  wrapped = bass_in([echo(18_000, 0.5)], drone(45), effects_fade_in: 0)
+  var beside = bass_in([], drone(45))
+  _ = beside.add(echo(18_000, 0.5), name: "space", fade_in: 0)
+  heard = perform([(wrapped, 300), (beside, 60), (bass_in([], drone(45)), 46), (wrapped, 200)])
+  expect largest_step(heard) <= 0.016
+}
+
+fn drone_with(fade_in: Frames) -> Patch<Unit> {
+  var patch = Patch<Unit>.new()
+  _ = patch.add(drone(45), name: "bass", fade_in: fade_in)
+  patch
+}
+
+test "a deleted drone with a fade-in of 0 comes back with no click, within 2,400 frames" {
+  heard = perform([(drone_with(0), 200), (Patch.new(), 46), (drone_with(0), 200)])
+  expect largest_step(heard) <= 0.016
+  risen = 246 * block_size + 2400
+  expect is_close(heard[risen..], perform([(drone_with(0), 446)])[risen..])
+}
+
+test "a drone that's deleted in the middle of a move comes back with no click" {
+  var wrapped = Patch<Unit>.new()
+  _ = wrapped.add_global(drone(45), "bass", wrapped.add(filter(8000.0), name: "space"), fade_in: 0)
+  heard = perform([(wrapped, 200), (drone_with(0), 10), (Patch.new(), 46), (drone_with(0), 200)])
+  expect largest_step(heard) <= 0.016
+}
