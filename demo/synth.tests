@@ -508,3 +508,60 @@ test "a drone that's deleted in the middle of a move comes back with no click" {
   heard = perform([(wrapped, 200), (drone_with(0), 10), (Patch.new(), 46), (drone_with(0), 200)])
   expect largest_step(heard) <= 0.016
 }
+
+fn random_fade_in(edit rng: random.Rng) -> Frames? {
+  lengths: List<Frames?> = [none, 0, 0, 0, 2, 200, 1000, 96_000]
+  lengths[rng.below(lengths.size)]
+}
+
+// Some of the effects and the sources, each in any place, with any fade-in and either sort of name.
+fn random_patch(edit rng: random.Rng, effects: [Unit], sources: [Unit]) -> Patch<Unit> {
+  var patch = Patch<Unit>.new(), places: List<legato.UnitId?> = [none]
+  for number in 0..2 + sources.size {
+    if rng.below(4) == 0 { continue }
+    unit = if number < 2 { effects[rng.below(effects.size)] } else { sources[number - 2] }
+    (inside, fade_in) = (places[rng.below(places.size)], random_fade_in(edit rng))
+    id = if rng.below(2) == 0 {
+      patch.add_global(unit, "{number}", inside, fade_in)
+    } else {
+      patch.add(unit, "{number}", inside, fade_in)
+    }
+
+    if number < 2 { places.push(id) }
+  }
+
+  patch
+}
+
+// Some edits have no block between them, and some come just before or after a fade ends.
+fn random_blocks(edit rng: random.Rng) -> Int { [0, 0, 1, 10, 46, 93, 94, 150][rng.below(8)] }
+
+test "no run of edits and undos makes a click, whatever fade-ins any unit has" {
+  var rng = random.new(each(0..24)), synth = Synth.new(64), heard = List<F32>()
+  effects = List.filled_by(2, _ => random_effect(edit rng))
+  sources = List.filled_by(2, _ => random_source(edit rng))
+  patches = List.filled_by(4, _ => random_patch(edit rng, effects, sources)) + [Patch<Unit>.new()]
+  for _ in 0..40 {
+    synth.evaluate(patches[rng.below(patches.size)])
+    heard.append(synth.listen(random_blocks(edit rng)))
+  }
+
+  expect largest_step(heard) <= 0.016 and heard.any(sample => sample > 0.1)
+}
+
+test "a unit that returns is heard to rise over its own fade-in, or 2,400 frames if that's longer" {
+  (first, played, deleted) = (each(0, 200, 96_000), each(0, 1, 100), each(0, 1, 46, 93))
+  own = each(0, 480, 2399, 2400, 2401, 6000)
+  set = [(drone_with(first), played), (Patch<Unit>.new(), deleted), (drone_with(own), 50)]
+  (heard, steady) = (perform(set), perform([(drone_with(0), played + deleted + 50)]))
+
+  risen = if first == 0 { 1.0 } else { min(F64(played * block_size) / F64(first), 1.0) }
+  reached = risen * (1.0 - F64(deleted * block_size) / 12_000.0)
+  for frame in 0..50 * block_size {
+    gain = reached + (1.0 - reached) * min(F64(frame) / F64(max(own, 2400)), 1.0)
+    at = (played + deleted) * block_size + frame
+
+    // This allows for a rise that's one frame ahead.
+    expect (F64(heard[at]) - gain * F64(steady[at])).abs() <= 0.0001
+  }
+}
