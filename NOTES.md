@@ -1,7 +1,7 @@
 # Notes
 
 ## Open questions about the spec
-- Should a unit's own fade-in ever outrank rules 7 to 9? Its ticket asks for exactly that length whenever a unit starts or returns, and doesn't name them. For now the rules win where they clash: in a swap, beside another kind that's still fading, and in the demo's synthesizer when a unit comes in on a sound that's in the middle of a move. Each has a line below.
+None.
 
 ## Rules that must always hold
 1. A sound that I leave at the same path, and of the same kind, carries on exactly where it was.
@@ -12,7 +12,7 @@
 6. The table never makes the audio drop out: lookups and cleanup take bounded work, however many moves end at once, and never allocate. Nor does a move.
 7. However I swap, delete and undo, the gains of the units at one path never add up to more than 1, apart from rounding.
 8. When I swap a unit that's at full gain for another kind, the two gains add up to 1 throughout, also if I undo the swap halfway.
-9. Changing or moving a playing sound in the demo's synthesizer makes no click.
+9. Changing, moving or bringing back a sound in the demo's synthesizer makes no click, whatever fade-ins I've given.
 10. A sound that I move by its global name, and everything inside it, carries on exactly where it was.
 11. A move never doubles a sound or makes it jump. Its shares change gradually, never add up to more than 1, and add up to 1 through a single move and its undo, apart from rounding.
 12. Every unit is played after all that feeds it, including what's moving away from it.
@@ -29,7 +29,7 @@
 - Fades are linear. A fade out always takes the whole of `fade_out`, even for a unit that hadn't finished fading in, and later edits don't restart it.
 - A unit that returns during its fade keeps its state, and rises from the gain that it had reached.
 - A unit with no fade-in of its own that starts or returns rises over `fade_out` if a unit of another kind is playing or fading at that very path, whatever `fade_in` is, and for oscillators as well as effects. Any other rises over `fade_in`, and if that's 0, it jumps to full gain.
-- A unit with a fade-in of its own rises over that, as given in the edit that starts it or brings it back. The length is no part of its path or kind, takes no slot, and isn't inherited by the units inside it. It has no effect on a fade out or a share.
+- Rules 7 to 9 outrank a unit's own fade-in. Otherwise it rises over that, as given in the edit that starts it or brings it back. The length is no part of its path or kind, takes no slot, and isn't inherited by the units inside it. It has no effect on a fade out or a share.
 - In a swap or its undo, where the edit replaces a playing unit of another kind, the rise takes `fade_out` whatever the unit's own length is (rule 8). That's so even if the old unit hadn't reached full gain, or else its fade-in would decide how the new one comes in (rule 14).
 - If the other kinds at its path were all fading already, a unit rises over its own length, or until the last of them has gone if that's longer (rule 7). Their gains don't count, even if they're 0 (rule 14).
 - Later edits that keep a rising unit don't restart its rise or change its pace, whatever length they give.
@@ -49,4 +49,4 @@
 - There a changed feedback or cutoff glides to its new value in 2,400 frames. If it's changed again on the way, it goes on from where it had got to. A newcomer starts at its declared value.
 - There settings are checked before room and loops, and a refusal gives the first wrong one in the order of declaring.
 - There an echo of another delay is another kind, and starts with an empty tape. An echo that starts on something already sounding fades its recording in over 2,400 frames, so that its first repeat doesn't click.
-- There a unit that starts or returns where a moving sound already has a share, of it or of a unit inside it, is heard to rise over at least 2,400 frames, however short its own fade-in is (rule 9).
+- There a return's 2,400 frames run from the gain last heard, even if no block was played since the deletion. A unit that's deleted again on the way goes on rising until it meets its fade.

@@ -64,13 +64,15 @@ _ = patch.add(:drone(Drone { pitch: 57 }), name: "pad", fade_in: 96_000)
 synth.evaluate(patch)
 ```
 
-The length counts in the edit that starts the unit, or brings it back during its fade. An edit that keeps a playing unit leaves its rise alone, whatever length it gives. The units inside it don't inherit the length, though their sound still goes through its gain. Fades out and moves take `fade_out` as usual.
+The length counts in the edit that starts the unit, or brings it back during its fade. An edit that keeps a playing unit leaves its rise alone, whatever length it gives. Fades out and moves take `fade_out` as usual.
+
+The units inside it don't inherit the length, though their sound still goes through its gain. So a riff inside a new effect goes through that effect's fade-in. To hear its downbeat, give the effect a fade-in of 0 too.
 
 **The limit: another kind at the same path.** So that the level there holds:
 - A swap, or its undo, takes `fade_out` whatever the unit's own length is.
 - If the other kind was already fading, the unit rises over its own length, or until the other has gone if that's longer.
 
-A unit that comes in quickly on a sound that's already going, as when it returns with a fade-in of 0, can click. The `Fader` in demo/synth.stet smooths that over 2,400 frames where the sound is in the middle of a move, and nowhere else.
+**Returns.** A unit that comes in quickly on a sound that's already going would click, and the table leaves that to you. In the demo's synthesizer, any unit that returns during its fade is heard to rise over 2,400 frames if its rise would be shorter. So is one that starts where a moving sound already has a share, of it or of a unit inside it. Any other unit that starts afresh comes in at the table's gain. The `Fader` in demo/synth.stet shows how.
 
 ## Moving a sound
 Putting an effect around a sound changes the sound's path, so it restarts. To keep it going, declare it with a global name. It then has the path of a top unit of that name, wherever it stands. With the demo's synthesizer:

@@ -103,13 +103,21 @@ fn start(unit: Unit) -> State {
   }
 }
 
-// A short fade-in makes a unit's gain jump, which would click if a moving sound is already going
-// through it. So then it's held under a ceiling, which glides up from the gain last heard. `due` is
-// the gain that the coming block should end on, and only a start or a return can take it higher.
-data Fader { ceiling: Glide = Glide { target: 1.0 }, heard: F32 = 0.0, due: F32 = 0.0 }
+// A short fade-in makes a unit's gain jump, which would click if the unit returns during its fade,
+// or starts where a moving sound is already going through. So then it's held under a ceiling, which
+// glides up from the gain last heard.
+data Fader { ceiling: Glide = Glide { target: 1.0 }, heard: F32 = 0.0, is_fading_out: Bool = false }
 
-fn Fader.next_gains(edit self, voice: Voice, hears_a_move: Bool) -> Block {
-  if hears_a_move and voice.gain(block_size) > @due { @ceiling = Glide { target: @heard } }
+fn Fader.rise_from(edit self, gain: F32) { @ceiling = Glide { target: gain } }
+
+// This has to see every edit, since a unit can be deleted and return between two blocks.
+fn Fader.follow_edit(edit self, voice: Voice) {
+  if @is_fading_out and not voice.is_fading_out() { @rise_from(@heard) }
+  @is_fading_out = voice.is_fading_out()
+  @heard = min(voice.gain(0), @ceiling.value())
+}
+
+fn Fader.next_gains(edit self, voice: Voice) -> Block {
   var gains = [F32(0); block_size]
   for frame in 0..block_size { gains[frame] = voice.gain(frame) }
   if @ceiling.value() < 1.0 {
@@ -117,11 +125,10 @@ fn Fader.next_gains(edit self, voice: Voice, hears_a_move: Bool) -> Block {
   }
 
   @heard = gains[block_size - 1]
-  @due = voice.gain(2 * block_size)
   gains
 }
 
-data Player { state: State, fader: Fader = Fader {} }
+data Player { state: State, fader: Fader = Fader {}, has_played: Bool = false }
 
 // `has_a_move` says whether a moving sound is already on the bus as the block begins.
 data Bus { samples: Block = [F32(0); block_size], has_a_move: Bool = false }
@@ -141,6 +148,7 @@ pub fn Synth.evaluate(edit self, patch: Patch<Unit>) {
 
   for unit in patch.sounds { unit.check_settings() }
   @units.apply(patch, unit => Player { state: start(unit) })
+  @units.each((voice, _, edit player) => player.fader.follow_edit(voice))
 }
 
 // This is what an audio callback would call.
@@ -156,7 +164,9 @@ pub fn Synth.next_block(edit self) -> Block {
     }
 
     hears_a_move = @buses[voice.input].has_a_move
-    gains = player.fader.next_gains(voice, hears_a_move)
+    if hears_a_move and not player.has_played { player.fader.rise_from(0.0) }
+    player.has_played = true
+    gains = player.fader.next_gains(voice)
     passes_a_move = hears_a_move or shares.get(1) is not none
     for share in shares {
       edit bus = @buses[share.output]

@@ -295,15 +295,16 @@ test "a new filter with a fade-in of 0 passes all of a sound that moves into it"
   for at, sample in heard { expect (sample - expected[at]).abs() <= 0.00001 }
 }
 
-test "with nothing moving, a filter and a riff that return with a fade-in of 0 are heard at once" {
+test "with nothing moving, a filter and a riff that return with a fade-in of 0 take 2,400 frames" {
   var patch = Patch<Unit>.new()
   _ = patch.add(riff([45], 6000), inside: patch.add(filter(F64.infinity()), fade_in: 0), fade_in: 0)
   var edited = playing(patch), untouched = playing(patch)
   edited.evaluate(Patch.new())
   expect edited.listen(47) != untouched.listen(47)
   edited.evaluate(patch)
-  (heard, expected) = (edited.listen(20), untouched.listen(20))
-  for at, sample in heard { expect (sample - expected[at]).abs() <= 0.00001 }
+  (heard, expected) = (edited.listen(40), untouched.listen(40))
+  expect not is_close(heard[2000..2400], expected[2000..2400])
+  expect is_close(heard[2400..], expected[2400..])
 }
 
 test "a new filter makes no click where a moving drone still has a share" {
