@@ -566,3 +566,42 @@ test "a unit that returns is heard to rise over its own fade-in, or 2,400 frames
     expect (F64(heard[at]) - gain * F64(steady[at])).abs() <= 0.0001
   }
 }
+
+fn bass_riff() -> Unit { riff([45, 52, 48, 55], 6000) }
+const long_echo: Unit = :echo(Echo { delay_frames: 18_000, feedback: 0.5 })
+
+fn peak(samples: [F32]) -> F32 { samples.map(sample => sample.abs()).max() else 0.0 }
+
+test "a pad's fade-in doesn't change how a riff that starts with it is echoed" {
+  pad_fade_in: Frames? = each(none, 0, 480, 96_000, 97_000, 98_000)
+  var pad = Patch<Unit>.new(), dry = Patch<Unit>.new()
+  inside = pad.add(long_echo, name: "space")
+  _ = pad.add(drone(57), name: "pad", inside, fade_in: pad_fade_in)
+  var both = pad
+  _ = both.add(bass_riff(), name: "bass", inside, fade_in: 0)
+  _ = dry.add(bass_riff(), name: "bass", fade_in: 0)
+
+  repeats = minus(minus(perform([(both, 200)]), perform([(pad, 200)])), perform([(dry, 200)]))
+  expect (peak(repeats[18_000..24_000]) - 0.103).abs() <= 0.001
+}
+
+fn through_tone(effect: Unit?, source: Unit?, fade_in: Frames? = none) -> Patch<Unit> {
+  var patch = Patch<Unit>.new(), inside: legato.UnitId? = none
+  if effect is some(unit) { inside = patch.add(unit, name: "space") }
+  tone = patch.add(filter(400.0), name: "tone", inside)
+  if source is some(unit) { _ = patch.add(unit, name: "bass", inside: tone, fade_in) }
+  patch
+}
+
+test "a drone that fell silent long ago doesn't change how a new echo repeats a riff" {
+  earlier: Unit? = each(none, drone(45))
+  var synth = playing(through_tone(short_echo, earlier))
+  _ = synth.listen(200)
+  synth.evaluate(through_tone(short_echo, none))
+  for _ in 0..each(2 * second, 60 * second) { _ = synth.next_block() }
+  synth.evaluate(through_tone(long_echo, bass_riff(), fade_in: 0))
+
+  dry = perform([(through_tone(none, none), 200), (through_tone(none, bass_riff(), 0), 200)])
+  repeats = minus(synth.listen(200), dry[200 * block_size..])
+  expect (peak(repeats[18_000..24_000]) - 0.097).abs() <= 0.001
+}
