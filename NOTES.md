@@ -19,6 +19,7 @@ None.
 13. Giving a playing sound a fade-in of its own, changing it or taking it away never restarts the sound or disturbs its gain.
 14. One sound's fade-in never changes how another sound comes in.
 15. In the demo's synthesizer, a mistyped feedback, cutoff or pitch is refused, and changes not one sample.
+16. There, what starts beside a sound, or fell silent before it, never changes how a new echo repeats it.
 
 ## Other rules
 - Siblings can't share a name even if their kinds differ, since their children's paths would be the same. Names are compared byte for byte, and may be empty or of any length.
@@ -48,5 +49,6 @@ None.
 - In the demo's synthesizer, a note that's sounding finishes with the pitch and length that it began with, and the next follows the new riff. The riff keeps its count of notes, so note number n, from 0, has the pitch at n modulo the number of pitches.
 - There a changed feedback or cutoff glides to its new value in 2,400 frames. If it's changed again on the way, it goes on from where it had got to. A newcomer starts at its declared value.
 - There settings are checked before room and loops, and a refusal gives the first wrong one in the order of declaring.
-- There an echo of another delay is another kind, and starts with an empty tape. An echo that starts on something already sounding fades its recording in over 2,400 frames, so that its first repeat doesn't click.
+- There an echo of another delay is another kind, and starts with an empty tape.
+- There what reaches a new echo's place is what was being sent to the echo's own path, even if no unit was there to hear it. Sound that only plays beside the echo doesn't count. "Just before the edit" is the last 32 frames that were played, however many edits have come since.
 - There a return's 2,400 frames run from the gain last heard, even if no block was played since the deletion. A unit that's deleted again on the way goes on rising until it meets its fade.

@@ -74,6 +74,8 @@ The units inside it don't inherit the length, though their sound still goes thro
 
 **Returns.** A unit that comes in quickly on a sound that's already going would click, and the table leaves that to you. In the demo's synthesizer, any unit that returns during its fade is heard to rise over 2,400 frames if its rise would be shorter. So is one that starts where a moving sound already has a share, of it or of a unit inside it. Any other unit that starts afresh comes in at the table's gain. The `Fader` in demo/synth.stet shows how.
 
+**A new echo.** In the demo's synthesizer, if only silence was reaching an echo's place just before the edit that starts it, it records in full from its first frame, whatever starts with it and whatever played there earlier. Anything under 0.00001 is silence. Otherwise it fades its recording in over 2,400 frames, so that its first repeat doesn't click. **That's a limit:** if a sound is already going into a new echo's place, a riff that starts with the echo has a softer first repeat.
+
 ## Moving a sound
 Putting an effect around a sound changes the sound's path, so it restarts. To keep it going, declare it with a global name. It then has the path of a top unit of that name, wherever it stands. With the demo's synthesizer:
 
@@ -151,7 +153,7 @@ The proofs cover who keeps which state, what fits, and how long each fade, rise 
 - An edit is refused for room exactly when it needs more slots than the table has. It needs one for each of its units, each unit that would be fading, and each place that a unit would be leaving.
 - Its only other refusal is for a real loop, which goes through the path of the unit that it names.
 - If you never use global names, no edit is refused for a loop, and only playing and fading units take slots.
-- A refused edit leaves the table exactly as it was.
+- A refused edit leaves the table exactly as it was. The same goes for the demo's synthesizer, whatever it refuses an edit for.
 
 **Fades and moves**
 - A deleted unit stays until `fade_out` frames have passed, whatever other edits come, unless it's declared again. The `advance` that ends its fade removes it and frees its slot. No other unit is ever removed.
@@ -181,7 +183,7 @@ The proofs cover who keeps which state, what fits, and how long each fade, rise 
 - The buses, and that each unit plays after all that feeds it.
 - That every loop is refused, that the named unit's own output is in it, and the numbers and advice in a `NoRoom`.
 - That `start` is called once for each newcomer and at no other time, and which states `reclaim` hands back.
-- The demo's sound. Its tests listen for clicks as units come, go, change and move, and REVIEWS.md has cases that they miss.
+- The demo's sound. Its tests listen for clicks as units come, go, return, change and move, and for what a new echo repeats. Which settings it refuses is only tested too.
 - Large tables. test/large.stet fills one of 400,000 slots, and test/large_moves.stet moves 200,000 units at once.
 
 **Checked at run time:** indexes, the ranges of capacities and lengths, that `fade_out` is at least 1, that no two paths in one patch have the same hash, that an accepted edit has left no loop, and overflow of the frame count, which takes six million years at 48 kHz.

@@ -10,6 +10,13 @@ const glide_frames = 2400
 // A share that's meant to be 0 may be off by this much.
 const rounding: F32 = 1e-6
 
+// Anything under this is silence.
+const quietest: F32 = 1e-5
+
+// "Just before an edit" is this many frames. One wouldn't do, since a wave may be crossing zero,
+// and a whole block could reach back into a fade that has ended.
+const recent_frames = 32
+
 pub type Block = [F32; block_size]
 
 // Pitches are MIDI note numbers.
@@ -71,8 +78,19 @@ type State = phase(F64) | note(Note) | filter(Filter) | tape(Tape)
 data Note { number: Int = -1, pitch: Int = 0, frames: Int = 0, age: Int = 0 }
 data Filter { response: Glide, level: F32 = 0.0 }
 
-// `intake` is how much of the input is recorded, and is none until the first frame.
-data Tape { samples: List<F32>, feedback: Glide, intake: Glide? = none, at: Int = 0 }
+// `intake` is how much of the input is recorded.
+data Tape {
+  samples: List<F32>,
+  feedback: Glide,
+  intake: Glide = Glide { target: 1.0 },
+  at: Int = 0,
+}
+
+// A recording that began in the middle of a wave would click at each repeat, so it's faded in.
+fn Tape.begin_after(edit self, input: [F32]) {
+  is_silent = input.all(sample => sample.abs() < quietest)
+  @intake = Glide { target: if is_silent { 1.0 } else { 0.0 } }
+}
 
 // The table hands a kept unit its new sound at once, so a setting that would click if it jumped is
 // kept in the state as one of these. It's `slope` away from its target for each frame that's left.
@@ -128,7 +146,13 @@ fn Fader.next_gains(edit self, voice: Voice) -> Block {
   gains
 }
 
-data Player { state: State, fader: Fader = Fader {}, has_played: Bool = false }
+// `recent` is the end of the unit's last block, after its gain.
+data Player {
+  state: State,
+  fader: Fader = Fader {},
+  has_played: Bool = false,
+  recent: [F32; recent_frames] = [F32(0); recent_frames],
+}
 
 // `has_a_move` says whether a moving sound is already on the bus as the block begins.
 data Bus { samples: Block = [F32(0); block_size], has_a_move: Bool = false }
@@ -149,6 +173,28 @@ pub fn Synth.evaluate(edit self, patch: Patch<Unit>) {
   for unit in patch.sounds { unit.check_settings() }
   @units.apply(patch, unit => Player { state: start(unit) })
   @units.each((voice, _, edit player) => player.fader.follow_edit(voice))
+  @begin_new_tapes()
+}
+
+// Tells each new echo what was reaching it just before the edit. The last block's buses can't say,
+// since an edit renumbers them, and a place with no unit had none. But no edit makes a share jump,
+// so the units' recent sound is mixed again, on the new buses. A newcomer has none to add.
+fn Synth.begin_new_tapes(edit self) {
+  @clear_buses()
+  @units.each_with_shares((voice, shares, _, edit player) => {
+    if not player.has_played and edit player.state is :tape(tape) {
+      tape.begin_after(@buses[voice.input].samples[..recent_frames])
+    }
+
+    for share in shares {
+      edit bus = @buses[share.output]
+      for frame, sample in player.recent { bus.samples[frame] += sample * share.level(0) }
+    }
+  })
+}
+
+fn Synth.clear_buses(edit self) {
+  for edit bus in @buses[..@units.bus_count()] { bus = Bus {} }
 }
 
 // This is what an audio callback would call.
@@ -156,7 +202,7 @@ pub fn Synth.next_block(edit self) -> Block {
   claim never allocates
   claim never frees
 
-  for edit bus in @buses[..@units.bus_count()] { bus = Bus {} }
+  @clear_buses()
   @units.each_with_shares((voice, shares, unit, edit player) => {
     var made = [F32(0); block_size]
     for frame in 0..block_size {
@@ -166,14 +212,14 @@ pub fn Synth.next_block(edit self) -> Block {
     hears_a_move = @buses[voice.input].has_a_move
     if hears_a_move and not player.has_played { player.fader.rise_from(0.0) }
     player.has_played = true
-    gains = player.fader.next_gains(voice)
+    for frame, gain in player.fader.next_gains(voice) { made[frame] *= gain }
+    player.recent.copy_from(made[block_size - recent_frames..])
+
     passes_a_move = hears_a_move or shares.get(1) is not none
     for share in shares {
       edit bus = @buses[share.output]
       if passes_a_move and share.level(0) > rounding { bus.has_a_move = true }
-      for frame in 0..block_size {
-        bus.samples[frame] += made[frame] * gains[frame] * share.level(frame)
-      }
+      for frame in 0..block_size { bus.samples[frame] += made[frame] * share.level(frame) }
     }
   })
 
@@ -220,11 +266,8 @@ fn Lowpass.play(self, edit filter: Filter, input: F32) -> F32 {
 }
 
 fn Echo.play(self, edit tape: Tape, input: F32) -> F32 {
-  // A recording that began in the middle of a wave would click at each repeat, so it's faded in.
-  var intake = tape.intake else Glide { target: if input == 0.0 { 1.0 } else { 0.0 } }
   repeat = tape.feedback.toward(@feedback) * tape.samples[tape.at]
-  tape.samples[tape.at] = intake.toward(1.0) * input + repeat
-  tape.intake = intake
+  tape.samples[tape.at] = tape.intake.toward(1.0) * input + repeat
   tape.at = (tape.at + 1) % tape.samples.size
   input + repeat
 }

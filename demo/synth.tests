@@ -196,14 +196,20 @@ test "a setting starts as declared, and glides from wherever it is within 2,400 
   expect (probe.setting_after(high, 5000) - 0.8).abs() < 1e-4
 }
 
+fn start_after(effect: Unit, input: [F32]) -> State {
+  var state = start(effect)
+  if edit state is :tape(tape) { tape.begin_after(input) }
+  state
+}
+
 test "an echo that starts in silence repeats even the first frames in full" {
-  var state = start(echo(2, 0.5))
+  var state = start_after(echo(2, 0.5), [0.0])
   inputs: List<F32> = [0.0, 1.0, 0.0, 0.0]
   expect inputs.map(input => next_sample(echo(2, 0.5), edit state, input)) == [0.0, 1.0, 0.0, 0.5]
 }
 
 test "an echo that starts on a sound records all of it after 2,400 frames" {
-  var state = start(echo(3000, 0.5))
+  var state = start_after(echo(3000, 0.5), [1.0])
   heard = List.filled_by(6000, _ => next_sample(echo(3000, 0.5), edit state, 1.0))
   expect heard[3000] < 1.001 and heard[5400..].all(sample => sample == 1.5)
 }
