@@ -1,7 +1,7 @@
 # Notes
 
 ## Open questions about the spec
-None.
+- Should the demo's synthesizer limit its level? A feedback of 1 or -1 is in range, and lets a steady sound build up without end. One such echo stays finite, but eight nested ones, with a delay of 1 and a feedback of 1, take a drone to infinity in 64 seconds. For now nothing limits it.
 
 ## Rules that must always hold
 1. A sound that I leave at the same path, and of the same kind, carries on exactly where it was.
@@ -50,5 +50,5 @@ None.
 - There a changed feedback or cutoff glides to its new value in 2,400 frames. If it's changed again on the way, it goes on from where it had got to. A newcomer starts at its declared value.
 - There settings are checked before room and loops, and a refusal gives the first wrong one in the order of declaring.
 - There an echo of another delay is another kind, and starts with an empty tape.
-- There what reaches a new echo's place is what was being sent to the echo's own path, even if no unit was there to hear it. Sound that only plays beside the echo doesn't count. "Just before the edit" is the last 32 frames that were played, however many edits have come since.
+- There what reaches a new echo's place is what was being sent to the echo's own path, even if no unit was there to hear it. Sound that only plays beside the echo doesn't count, and a steady level does, such as the one that a filter holds at a cutoff of 0. "Just before the edit" is the last 32 frames that were played, however many edits have come since.
 - There a return's 2,400 frames run from the gain last heard, even if no block was played since the deletion. A unit that's deleted again on the way goes on rising until it meets its fade.

@@ -136,7 +136,7 @@ A lookup usually reads one slot, and at worst makes one binary search. Cleanup i
 While any unit is inside another by a global name, or is leaving a place, `apply` also looks for loops and works out a new order. One that moves 127 of those units takes about 130 µs.
 
 ## What's proved
-The claims are on `Patch.add`, `Patch.add_global` and the table's calls, and proved.stet has the laws that span several calls.
+The claims are on `Patch.add`, `Patch.add_global`, the table's calls and the demo's `Synth`, and proved.stet has the laws that span several calls.
 
 The proofs cover who keeps which state, what fits, and how long each fade, rise and move lasts. They don't cover what you hear: the gains, the shares' levels, the buses and the demo's sound are only tested.
 
