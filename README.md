@@ -52,6 +52,10 @@ The synthesizer refuses a whole edit if a setting is out of range or isn't a num
 | A filter's cutoff | 0 to infinity |
 | Every pitch of a drone or a riff | 0 to 127 |
 
+The synthesizer doesn't limit its level. Nested echoes with a feedback of 1 can reach infinity: eight of them, each with a delay of 1, take a drone there in 64 seconds.
+
+Its filters and echoes cost more once their sound has died away. They were measured at five to nine times as much as when they'd never had any, and 256 such filters took about a whole block's time.
+
 ## A sound's own fade-in
 Any unit can be declared with a fade-in of its own, in frames, in place of the table's. With the demo's synthesizer, here's a riff that comes in at once, beside a pad that swells over a bar:
 
