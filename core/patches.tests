@@ -74,3 +74,20 @@ test "a unit with a global name needs its parent to be in the patch" {
   expect patch.add_global(sine, "bass", inside: UnitId { path, kind: 0 }) fails :unknown_parent
   expect patch.nodes.size == 1 and patch.hosts.is_empty()
 }
+
+// Declares a unit, and returns what the performer is told if that fails.
+fn complaint(edit patch: Patch<Toy>, name: Str?, inside: UnitId? = none) -> Text? {
+  _ = patch.add(sine, name, inside) catch error { return "{error}" }
+  none
+}
+
+test "a unit that can't be declared says why, and leaves the patch's sounds alone" {
+  var patch = Patch<Toy>.new(), other = Patch<Toy>.new()
+  _ = patch.add_global(sine, "bass", inside: patch.add(echo, name: "space"))
+  gone = other.add(echo, name: "gone")
+  expect complaint(edit patch, "space") == `two sibling units are both named "space"`
+  expect complaint(edit patch, "bass")
+    == `a global name, "bass", is also another global or top name`
+  expect complaint(edit patch, none, inside: gone) == "a unit's parent isn't in this patch"
+  expect patch.sounds == [echo, sine]
+}

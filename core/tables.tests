@@ -39,6 +39,25 @@ test "an unnamed unit follows its named parent, even if the parent changes kind"
   expect units.get(moved) == "old inner"
 }
 
+test "naming the first of three units hands its position, and its state, to the second" {
+  var units = Toys.new(8, fade_in: 480, fade_out: 4800), before = sines(""), after = sines("lead")
+  (first, second, third) = (before.add(sine), before.add(sine), before.add(sine))
+  units.apply(before, fresh)
+  for (id, state) in [(first, "A"), (second, "B"), (third, "C")] { write(edit units, id, state) }
+  units.advance(480)
+
+  (new_second, new_third) = (after.add(sine), after.add(sine))
+  units.apply(after, fresh)
+  expect units.get(id_of("lead")) == "new sine" and units.size() == 4
+  expect units.get(new_second) == "A" and units.voice(new_second)?.gain(0) == 1.0
+  expect units.get(new_third) == "B" and units.voice(new_third)?.gain(0) == 1.0
+
+  units.advance(2400)
+  expect units.get(third) == "C" and units.voice(third)?.gain(0) == 0.5
+  units.advance(2400)
+  expect units.get(third) is none and units.size() == 3
+}
+
 test "a unit that changes kind starts afresh, while the old kind fades beside it" {
   var units = playing("a"), patch = sines("")
   changed = patch.add(echo, "a")
@@ -100,6 +119,9 @@ test "a table with no slots accepts only silence" {
   var units = playing("", capacity: 0)
   expect units.capacity() == 0
   expect units.apply(sines("a"), fresh) fails NoRoom { needed: 1, .. }
+  units.apply(sines("a"), fresh) catch refusal {
+    expect "{refusal}" == "the edit needs 1 slot and the table has 0: remove some units first"
+  }
 }
 
 expect "{NoRoom { needed: 3, capacity: 2, fits_after_fades: true }}"

@@ -699,3 +699,46 @@ test "a new echo fades its recording in where a drone's share has outlasted the 
   expect synth.units.size() == 1
   expect is_close(synth.repeat_of_riff(), softened(full_repeat()))
 }
+
+test "settings are checked in the order of declaring, and before room" {
+  (feedback, pitch, message) = each(
+    (2.0, 200, "a feedback must be from -1 to 1, and this one is 2"),
+    (0.5, 200, "a pitch must be from 0 to 127, and this one is 200"),
+    (0.5, 45, "the edit needs 3 slots and the table has 2: remove some units first"),
+  )
+
+  var synth = Synth.new(2), patch = Patch<Unit>.new()
+  space = patch.add(short_echo, name: "space")
+  _ = patch.add(echo(300, F32(feedback)), name: "hall")
+  _ = patch.add(drone(pitch), inside: space)
+  expect synth.refusal(patch) == message
+}
+
+test "a unit that's deleted again as it returns goes on rising until it meets its fade" {
+  set = [
+    (drone_with(0), 200),
+    (Patch<Unit>.new(), 75),
+    (drone_with(0), 5),
+    (Patch<Unit>.new(), 100),
+  ]
+  (heard, steady) = (perform(set), perform([(drone_with(0), 380)]))
+  deleted = 280 * block_size
+  for frame in 0..12_000 {
+    gain = min(0.2 + 0.8 * F64(640 + frame) / 2400.0, 1.0 - F64(frame) / 12_000.0)
+    expect (F64(heard[deleted + frame]) - gain * F64(steady[deleted + frame])).abs() <= 0.0001
+  }
+
+  expect heard[deleted + 12_000..].all(sample => sample == 0.0)
+}
+
+test "the steady level that a filter holds isn't silence" {
+  (cutoff_hz, expected_peak) = each((0.0, 0.033), (400.0, 0.103))
+  var synth = playing(through_tone(short_echo, drone(45)))
+  _ = synth.listen(200)
+  var held = Patch<Unit>.new(), next = Patch<Unit>.new()
+  _ = held.add(filter(cutoff_hz), name: "tone", inside: held.add(short_echo, name: "space"))
+  _ = next.add(filter(cutoff_hz), name: "tone", inside: next.add(long_echo, name: "space"))
+  synth.evaluate(held)
+  _ = synth.listen(750)
+  expect (F64(peak(synth.repeat_of_riff(next))) - expected_peak).abs() <= 0.001
+}
