@@ -1,11 +1,11 @@
-// Guards against a click when a setting changes.
+// Guards against a click when a setting changes. The table hands a kept unit its new sound at once,
+// so a setting that would click if it jumped is kept in the state as a `Glide`.
 
 part of synth
 
 const glide_frames = 2400
 
-// The table hands a kept unit its new sound at once, so a setting that would click if it jumped is
-// kept in the state as one of these. It's `slope` away from its target for each frame that's left.
+// It's `slope` away from its target for each frame that's left.
 data Glide { target: F32, slope: F32 = 0.0, frames_left: Int = 0 }
 
 fn Glide.value(self) -> F32 { @target + @slope * F32(@frames_left) }

@@ -29,7 +29,7 @@ type State = phase(F64) | note(Note) | filter(Filter) | tape(Tape)
 data Note { number: Int = -1, pitch: Int = 0, frames: Int = 0, age: Int = 0 }
 data Filter { response: Glide, level: F32 = 0.0 }
 
-// `intake` is how much of the input is recorded.
+// `intake` is how much of the input is recorded. recordings.stet decides where it begins.
 data Tape {
   samples: List<F32>,
   feedback: Glide,
