@@ -1,11 +1,15 @@
 import random
 
 test "changing an echo's feedback makes no click" {
-  expect_smooth_change(echo(300, 0.2), echo(300, 0.8), after_blocks: 105)
+  low = sources_in([echo(300, 0.2)], [drone(45)])
+  high = sources_in([echo(300, 0.8)], [drone(45)])
+  expect_no_click(perform([(low, 105), (high, 200)]))
 }
 
 test "changing a filter's cutoff makes no click" {
-  expect_smooth_change(filter(100.0), filter(8000.0), after_blocks: 123)
+  low = sources_in([filter(100.0)], [drone(45)])
+  high = sources_in([filter(8000.0)], [drone(45)])
+  expect_no_click(perform([(low, 123), (high, 200)]))
 }
 
 // An effect whose setting can be worked out from its samples. Its input is 0, 1, 0, 1 and so on.
@@ -44,14 +48,13 @@ test "a setting starts as declared, and glides from wherever it is within 2,400 
 }
 
 test "no run of changes makes a click, however they're timed" {
-  var rng = random.new(each(0..8)), synth = Synth.new(8), heard = List<F32>()
-  for _ in 0..60 {
+  var rng = random.new(each(0..8))
+  set = List.filled_by(60, _ => {
     var patch = Patch<Unit>.new()
     space = patch.add(random_effect(edit rng))
     _ = patch.add(random_source(edit rng), inside: space)
-    synth.evaluate(patch)
-    heard.append(synth.listen(rng.below([3, 20, 200][rng.below(3)])))
-  }
+    (patch, random_wait(edit rng))
+  })
 
-  expect largest_step(heard) <= 0.016 and heard.any(sample => sample > 0.1)
+  expect_no_click(perform(set, capacity: 8))
 }

@@ -1,5 +1,19 @@
+// Makes an edit, and returns what the performer is told if it's refused.
+fn Synth.refusal(edit self, patch: Patch<Unit>) -> Text? {
+  @evaluate(patch) catch refused { return "{refused}" }
+  none
+}
+
+// Listens to a drone for a second, and counts its peaks.
+fn Synth.hertz(edit self) -> Int {
+  heard = @listen(second + 1)
+  var peaks = 0
+  for at in 0..sample_rate { peaks += Int(heard[at] < 0.1 <= heard[at + 1]) }
+  peaks
+}
+
 fn beside_other(effect: Unit) -> Patch<Unit> {
-  var patch = drones([45], effect)
+  var patch = sources_in([effect], [drone(45)])
   _ = patch.add(drone(57), name: "other")
   patch
 }
@@ -14,9 +28,8 @@ test "an edit with a mistyped feedback or cutoff is refused whole, and says why"
     (filter(400.0), filter(F64.nan()), "a cutoff must be from 0 to infinity, and this one is NaN"),
   )
 
-  var edited = playing(beside_other(good)), untouched = playing(beside_other(good))
-  expect edited.listen(200) == untouched.listen(200)
-  expect edited.refusal(drones([45], effect: mistyped)) == message
+  var edited = synth_after([(beside_other(good), 200)]), untouched = copy edited
+  expect edited.refusal(sources_in([mistyped], [drone(45)])) == message
   expect edited.listen(second) == untouched.listen(second)
 }
 
@@ -24,8 +37,7 @@ test "an edit with a mistyped pitch is refused, and says why" {
   (mistyped, pitch) =
     each((drone(440), 440), (drone(128), 128), (drone(-1), -1), (riff([45, 20_000], 6000), 20_000))
 
-  var edited = playing(bass_in([], drone(45))), untouched = playing(bass_in([], drone(45)))
-  expect edited.listen(575) == untouched.listen(575)
+  var edited = synth_after([(bass_in([]), 575)]), untouched = copy edited
   message = edited.refusal(bass_in([], mistyped))
   expect message == "a pitch must be from 0 to 127, and this one is {pitch}"
   expect edited.listen(second) == untouched.listen(second)
@@ -53,30 +65,15 @@ test "the mix comes back from a feedback or a cutoff at the end of its range" {
     (filter(400.0), filter(F64.infinity()), second),
   )
 
-  var edited = playing(beside_other(usual)), untouched = playing(beside_other(usual))
-  _ = edited.listen(200)
-  edited.evaluate(beside_other(extreme))
-  _ = edited.listen(blocks)
-  edited.evaluate(beside_other(usual))
-  _ = edited.listen(2 * second)
-  _ = untouched.listen(200 + blocks + 2 * second)
+  (normal, strained) = (beside_other(usual), beside_other(extreme))
+  var edited = synth_after([(normal, 200), (strained, blocks), (normal, 2 * second)])
+  var untouched = synth_after([(normal, 200 + blocks + 2 * second)])
   expect is_close(edited.listen(second), untouched.listen(second))
 }
 
-// Listens to a drone for a second, and counts its peaks.
-fn Synth.hertz(edit self) -> Int {
-  heard = @listen(second + 1)
-  var peaks = 0
-  for at in 0..sample_rate { peaks += Int(heard[at] < 0.1 <= heard[at + 1]) }
-  peaks
-}
-
 test "a drone is back in tune after the lowest or the highest pitch" {
-  var synth = playing(bass_in([], drone(45)))
-  _ = synth.listen(575)
-  synth.evaluate(bass_in([], drone(each(0, 127))))
-  _ = synth.listen(5 * second)
-  synth.evaluate(bass_in([], drone(45)))
+  extreme = bass_in([], drone(each(0, 127)))
+  var synth = synth_after([(bass_in([]), 575), (extreme, 5 * second), (bass_in([]), 0)])
   expect synth.hertz() == 110
 }
 
@@ -107,16 +104,14 @@ fn patch_with(typed: Typed?) -> Patch<Unit> {
 }
 
 fn expect_no_lasting_harm(typed: Typed) {
-  var edited = playing(patch_with(none)), untouched = playing(patch_with(none))
-  expect edited.listen(10) == untouched.listen(10)
+  var edited = synth_after([(patch_with(none), 10)]), untouched = copy edited
   is_refused = edited.refusal(patch_with(typed)) is not none
   heard = edited.listen(100)
   expect heard.all(sample => sample.is_finite())
   if is_refused { expect heard == untouched.listen(100) }
 
   // Once it's corrected, the drone is back, and in tune.
-  edited.evaluate(bass_in([], drone(45)))
-  _ = edited.listen(100)
+  edited.perform([(bass_in([]), 100)])
   expect edited.hertz() == 110
   expect is_refused == not typed.is_in_range()
 }
@@ -125,7 +120,7 @@ test "whatever is typed for a setting, it's refused or does no lasting harm" (ty
   expect_no_lasting_harm(typed)
 }
 
-test "that holds at the very ends of the ranges, and of the numbers" {
+test "a setting at the very end of its range, or of the numbers, is refused or does no harm" {
   expect_no_lasting_harm(match each(0..4) {
     0 => :feedback(each(F32(1), -1.0) * each(F32(1), 1.0000001, F32.infinity(), F32.nan()))
     1 => :cutoff(each(1.0, -1.0) * each(0.0, 1e-300, F64.max_value(), F64.infinity(), F64.nan()))
