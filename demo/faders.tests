@@ -22,6 +22,23 @@ test "a new filter makes no click where a moving drone still has a share" {
   expect_no_click(before + synth.perform([(wrapped, 100)]))
 }
 
+test "a new filter also rises where a moving drone has a share of a unit inside it" {
+  heard = [1, 2].map(depth => {
+    wrapped = bass_in(List.filled(depth, open_filter), effects_fade_in: 0)
+    var synth = synth_after([(wrapped, 100), (hush, 47), (bass_in([]), 48)])
+    synth.perform([(wrapped, 40)])
+  })
+
+  expect not is_close(heard[0][..2400], heard[1][..2400])
+  expect is_close(heard[0][2400..], heard[1][2400..])
+}
+
+test "a move that has ended doesn't hold back what starts in its place" {
+  wrapped = bass_in([open_filter], fade_in: 0, effects_fade_in: 0)
+  var synth = synth_after([(wrapped, 10), (bass_in([]), 10), (hush, 100)])
+  expect synth.perform([(wrapped, 40)]) == perform([(wrapped, 40)])
+}
+
 test "a deleted drone with a fade-in of 0 comes back with no click, within 2,400 frames" {
   bass = bass_in([], fade_in: 0)
   heard = perform([(bass, 200), (hush, 46), (bass, 200)])
