@@ -1,5 +1,16 @@
-// Keeps track of where each unit stands, and of the places that it's leaving. Like a gain, a share
-// is worked out from the time, so a fall that has ended needs no cleanup until the next edit.
+// Keeps track of where each unit's output goes. Four words are used for that, here and elsewhere:
+//
+// - A unit's *parent* is the path that its own path is made from. It never changes, and it's the
+//   root for a top unit, and for any unit with a global name.
+// - Its *host* is the path that it's declared inside by a global name. Other units have none.
+// - Its *place* is where it stands: its host if it has one, or else its parent. So the root, as a
+//   place, is the top. A unit *moves* when its place changes.
+// - A *departure* is its share of a place that it has moved away from. That goes down to 0 over
+//   `fade_out`, and the departure has then ended. The package's users know it as a place that the
+//   unit is leaving.
+//
+// Like a gain, a share is worked out from the time, so a departure that has ended needs no cleanup
+// until the next edit.
 
 import ./fades { Fade, Frames }
 import ./index { Capacity, Slot }
@@ -7,7 +18,6 @@ import ./patches { Hosts, Node }
 import ./paths { UnitId, UnitPath, root }
 import ./roster { ExtraSlots, Roster }
 
-// A place that a unit has moved away from, and its falling share there.
 internal data Departure { place: UnitPath, share: Fade }
 
 // `host` is the path that a unit is inside by its global name, or the root for any other unit.
@@ -19,9 +29,9 @@ internal type Moves {
   departures: List<Departure>,
   next_departures: List<Departure>,
 
-  // Whether the last edit left no unit with a host or a departure. The lists are then unused, so
-  // that a set with no global names doesn't pay for them.
-  internal readonly is_idle: Bool = true,
+  // Whether the last edit left no unit with a host or a departure, so that sound only flows up the
+  // tree of paths. The lists are then unused, and a set with no global names doesn't pay for them.
+  internal readonly is_tree: Bool = true,
 }
   claim @departures.size == @next_departures.size
   claim every placing in @placings { placing.first <= placing.end <= @departures.size }
@@ -29,7 +39,7 @@ internal type Moves {
 fn settled_in(host: UnitPath) -> Placing { Placing { host, share: fades.fade_in(1.0, 0, 0) } }
 
 internal fn Moves.new(capacity: Capacity) -> Moves {
-  claim result.is_idle
+  claim result.is_tree
 
   unused = Departure { place: root, share: fades.fade_out(0.0, -1, 1) }
   Moves {
@@ -40,30 +50,29 @@ internal fn Moves.new(capacity: Capacity) -> Moves {
 }
 
 internal fn Moves.placing(self, slot: Slot) -> Placing {
-  if @is_idle { settled_in(root) } else { @placings[slot] }
+  if @is_tree { settled_in(root) } else { @placings[slot] }
 }
 
-// This includes any whose falls have ended since the last edit. Those come last.
+// This includes any that have ended since the last edit. Those come last.
 internal fn Moves.departures_of(self, slot: Slot) -> [Departure] {
   placing = @placing(slot)
   @departures[placing.first..placing.end]
 }
 
-// The path of the unit's parent, or the root if it's at the top.
 internal fn Moves.place_of(self, roster: Roster, slot: Slot) -> UnitPath {
   host = @placing(slot).host
   if host == root { roster.units[slot].node.parent } else { host }
 }
 
 // Whether an edit with these hosts can skip all the work on moves and loops.
-internal fn Moves.stays_idle(self, hosts: Hosts) -> Bool { @is_idle and hosts.is_empty() }
+internal fn Moves.stays_a_tree(self, hosts: Hosts) -> Bool { @is_tree and hosts.is_empty() }
 
-// How many places the units would be leaving after an edit, since each takes a slot.
+// How many departures there would be after an edit, since each takes a slot.
 internal fn Moves.slots_needed(self, roster: Roster, nodes: [Node], hosts: Hosts) -> ExtraSlots {
   proved require roster.is_searchable()
   claim result.now == @slots_after(roster, nodes, hosts)
 
-  if @stays_idle(hosts) { return ExtraSlots { now: 0, after_fades: 0 } }
+  if @stays_a_tree(hosts) { return ExtraSlots { now: 0, after_fades: 0 } }
 
   var now = roster.ranking[..roster.size].sum(slot => {
     @departures_of(slot).count(departure => not departure.share.has_died_away(roster.now))
@@ -72,7 +81,7 @@ internal fn Moves.slots_needed(self, roster: Roster, nodes: [Node], hosts: Hosts
   var after_fades = 0
   for at, node in nodes {
     invariant now
-      == @fall_count(roster)
+      == @departure_count(roster)
         + nodes[..at].count(other => @needs_slot(roster, other.id, host_in(hosts, other.id)))
 
     slot = roster.find(node.id) else continue
@@ -80,7 +89,7 @@ internal fn Moves.slots_needed(self, roster: Roster, nodes: [Node], hosts: Hosts
     if host == @placing(slot).host { continue }
 
     // A move back trades one departure for another.
-    if not @is_leaving(slot, host, roster.now) { now += 1 }
+    if not @has_departure_from(slot, host, roster.now) { now += 1 }
 
     // After the wait, a unit that's now fading would start afresh, and not move.
     if not roster.units[slot].fade.is_out { after_fades += 1 }
@@ -89,7 +98,7 @@ internal fn Moves.slots_needed(self, roster: Roster, nodes: [Node], hosts: Hosts
   ExtraSlots { now, after_fades }
 }
 
-fn Moves.is_leaving(self, slot: Slot, place: UnitPath, now: Int) -> Bool {
+fn Moves.has_departure_from(self, slot: Slot, place: UnitPath, now: Int) -> Bool {
   @departures_of(slot).any(departure => {
     departure.place == place and not departure.share.has_died_away(now)
   })
@@ -100,29 +109,29 @@ internal fn Moves.follow(edit self, roster: Roster, hosts: Hosts) {
   spec earlier = old self
 
   proved require roster.is_valid()
-  claim if earlier.is_idle and hosts.is_empty() { @is_idle }
+  claim if earlier.is_tree and hosts.is_empty() { @is_tree }
   claim every slot in roster.in_use() { @host_of(slot) == earlier.next_host(slot, roster, hosts) }
 
-  // A move begins a whole fall at the old place, and ends any at the new one. The others go on.
+  // A move begins a whole departure from the old place, and ends any from the new. Others go on.
   claim every slot in roster.in_use() {
     every place: UnitPath {
       every left: Frames {
         ends = roster.now + left
-        has_just_left = earlier.host_of(slot) == place and left == roster.fade_out
+        has_just_moved = earlier.host_of(slot) == place and left == roster.fade_out
         left == 0
-          or @falls_until(slot, place, ends)
+          or @has_departure_until(slot, place, ends)
             == (roster.units[slot].fate is not :started
               and @host_of(slot) != place
-              and (has_just_left or earlier.falls_until(slot, place, ends)))
+              and (has_just_moved or earlier.has_departure_until(slot, place, ends)))
       }
     }
   }
 
-  if @stays_idle(hosts) { return }
+  if @stays_a_tree(hosts) { return }
 
   var end: u32 = 0, has_hosts = false
   for rank, slot in roster.ranking[..roster.size] {
-    invariant @is_idle == earlier.is_idle and identical(@departures, earlier.departures)
+    invariant @is_tree == earlier.is_tree and identical(@departures, earlier.departures)
     invariant end <= @next_departures.size and @placings.size == earlier.placings.size
     invariant every later in roster.ranking[rank..] {
       identical(@placings.get(later), earlier.placings.get(later))
@@ -135,7 +144,7 @@ internal fn Moves.follow(edit self, roster: Roster, hosts: Hosts) {
         and (has_hosts or placing.host == root)
         and identical(
           @next_departures[placing.first..placing.end],
-          earlier.next_falls(done, roster, hosts),
+          earlier.departures_after_edit(done, roster, hosts),
         )
     }
 
@@ -151,14 +160,14 @@ internal fn Moves.follow(edit self, roster: Roster, hosts: Hosts) {
   }
 
   swap(edit @departures, edit @next_departures)
-  @is_idle = end == 0 and not has_hosts
+  @is_tree = end == 0 and not has_hosts
   prove every slot in roster.in_use() {
-    identical(@kept_falls(slot), earlier.next_falls(slot, roster, hosts))
+    identical(@kept_departures(slot), earlier.departures_after_edit(slot, roster, hosts))
   }
 }
 
-// Puts one unit in `host`, where it may be already. Returns its share there, and how many places
-// it's then leaving, which are written to the start of `leaving`.
+// Puts one unit in `host`, where it may be already. Returns its share there, and how many
+// departures it then has, which are written to the start of `after`.
 //
 // Every other share is gone within `fade_out`, and the new one takes that long to rise. So it gains
 // no faster than they lose, and the total never passes 1.
@@ -167,16 +176,16 @@ fn move(
   departures: [Departure],
   host: UnitPath,
   roster: Roster,
-  edit leaving: [Departure],
+  edit after: [Departure],
 ) -> (Fade, u32) {
-  claim result.1 <= leaving.size
-  claim identical(leaving[..result.1], falls_after(before, departures, host, roster))
+  claim result.1 <= after.size
+  claim identical(after[..result.1], departures_after_move(before, departures, host, roster))
 
   (now, length) = (roster.now, roster.fade_out)
   var share = before.share, count: u32 = 0
   if host != before.host {
-    fall = fades.fade_out(before.share.gain(now), now, length)
-    leaving[0] = Departure { place: before.host, share: fall }
+    old_share = fades.fade_out(before.share.gain(now), now, length)
+    after[0] = Departure { place: before.host, share: old_share }
     count = 1
     share = fades.fade_in(0.0, now, length)
   }
@@ -186,7 +195,7 @@ fn move(
     if departure.place == host {
       share = fades.fade_in(departure.share.gain(now), now, length)
     } else {
-      leaving[count] = departure
+      after[count] = departure
       count += 1
     }
   }
@@ -194,53 +203,59 @@ fn move(
   (share, count)
 }
 
-// The claims are written in terms of these definitions, which are never compiled.
+// The claims are written in terms of these definitions, which are never compiled. Some say again
+// what a function above works out, and are kept apart from it so that one slip can't change both.
 
 spec fn host_in(hosts: Hosts, id: UnitId) -> UnitPath { hosts.get(id.path) else root }
 
 spec fn Moves.placing_of(self, slot: Slot) -> Placing {
-  if not @is_idle and @placings.get(slot) is some(placing) { placing } else { settled_in(root) }
+  if not @is_tree and @placings.get(slot) is some(placing) { placing } else { settled_in(root) }
 }
 
 internal spec fn Moves.host_of(self, slot: Slot) -> UnitPath { @placing_of(slot).host }
 
 // The departures that a unit had just after the last edit.
-spec fn Moves.kept_falls(self, slot: Slot) -> [Departure] {
+spec fn Moves.kept_departures(self, slot: Slot) -> [Departure] {
   @departures[@placing_of(slot).first..@placing_of(slot).end]
 }
 
-// Whether the unit's share of this place is still falling.
-spec fn Moves.is_falling(self, slot: Slot, place: UnitPath, now: Int) -> Bool {
-  any fall in @kept_falls(slot) { fall.place == place and not fall.share.has_died_away(now) }
-}
-
-internal spec fn Moves.falls_until(self, slot: Slot, place: UnitPath, ends: Int) -> Bool {
-  opaque
-
-  any fall in @kept_falls(slot) {
-    fall.place == place and fall.share.is_out and fall.share.ends == ends
+// Whether one of those is from this place, and hasn't ended.
+spec fn Moves.has_kept_departure_from(self, slot: Slot, place: UnitPath, now: Int) -> Bool {
+  any departure in @kept_departures(slot) {
+    departure.place == place and not departure.share.has_died_away(now)
   }
 }
 
-// A slot for each share that's falling, and one for each move to a place where the unit has none.
+internal spec fn Moves.has_departure_until(self, slot: Slot, place: UnitPath, ends: Int) -> Bool {
+  opaque
+
+  any departure in @kept_departures(slot) {
+    departure.place == place and departure.share.is_out and departure.share.ends == ends
+  }
+}
+
+// A slot for each departure that hasn't ended, and one for each move to a place where the unit has
+// no share.
 internal spec fn Moves.slots_after(self, roster: Roster, nodes: [Node], hosts: Hosts) -> Int {
   opaque
 
-  claim result >= 0 and if @is_idle and hosts.is_empty() { result == 0 }
+  claim result >= 0 and if @is_tree and hosts.is_empty() { result == 0 }
 
-  @fall_count(roster) + nodes.count(node => @needs_slot(roster, node.id, host_in(hosts, node.id)))
+  @departure_count(roster)
+    + nodes.count(node => @needs_slot(roster, node.id, host_in(hosts, node.id)))
 }
 
-spec fn Moves.fall_count(self, roster: Roster) -> Int {
-  roster.in_use()
-    .sum(slot => @kept_falls(slot).count(fall => not fall.share.has_died_away(roster.now)))
+spec fn Moves.departure_count(self, roster: Roster) -> Int {
+  roster.in_use().sum(
+    slot => @kept_departures(slot).count(departure => not departure.share.has_died_away(roster.now))
+  )
 }
 
 // Whether this unit is here, and has no share yet in this host.
 spec fn Moves.needs_slot(self, roster: Roster, id: UnitId, host: UnitPath) -> Bool {
   roster.slot_of(id) is some(slot)
     and @host_of(slot) != host
-    and not @is_falling(slot, host, roster.now)
+    and not @has_kept_departure_from(slot, host, roster.now)
 }
 
 // Whether a unit with this path has a share of this place.
@@ -249,7 +264,7 @@ internal spec fn Moves.feeds(self, roster: Roster, path: UnitPath, place: UnitPa
     roster.units.get(slot) is some(unit)
       and unit.node.id.path == path
       and (place == (if @host_of(slot) == root { unit.node.parent } else { @host_of(slot) })
-        or @is_falling(slot, place, roster.now))
+        or @has_kept_departure_from(slot, place, roster.now))
   }
 }
 
@@ -258,18 +273,25 @@ internal spec fn Moves.next_host(self, slot: Slot, roster: Roster, hosts: Hosts)
   if unit.fate is :vanished { @host_of(slot) } else { host_in(hosts, unit.node.id) }
 }
 
-spec fn Moves.next_falls(self, slot: Slot, roster: Roster, hosts: Hosts) -> [Departure] {
+spec fn Moves.departures_after_edit(self, slot: Slot, roster: Roster, hosts: Hosts) -> [Departure] {
   if roster.units.get(slot)?.fate == :started { return [] }
-  falls_after(@placing_of(slot), @kept_falls(slot), @next_host(slot, roster, hosts), roster)
+  departures_after_move(
+    @placing_of(slot),
+    @kept_departures(slot),
+    @next_host(slot, roster, hosts),
+    roster,
+  )
 }
 
-spec fn falls_after(
+spec fn departures_after_move(
   before: Placing,
-  falls: [Departure],
+  departures: [Departure],
   host: UnitPath,
   roster: Roster,
 ) -> [Departure] {
-  lasting = falls.filter(fall => not fall.share.has_died_away(roster.now) and fall.place != host)
+  lasting = departures.filter(
+    departure => not departure.share.has_died_away(roster.now) and departure.place != host
+  )
   if host == before.host { return lasting }
   share = fades.fade_out(before.share.gain(roster.now), roster.now, roster.fade_out)
   [Departure { place: before.host, share }] + lasting

@@ -180,37 +180,37 @@ internal fn Roster.admit(edit self, nodes: [Node], fade_ins: FadeIns) {
   spec seated = self
   @fade_vanished(from_rank: nodes.size)
 
-  spec staying = chosen.next_ranking[..nodes.size]
-  spec leaving = vanished_among(before.in_use(), chosen.units)
+  spec declared = chosen.next_ranking[..nodes.size]
+  spec left_out = vanished_among(before.in_use(), chosen.units)
   spec order = @next_ranking[..new_size]
   proof {
     // The new order is the patch's slots, and then those of the units that it left out.
     prove every slot in before.in_use() { seated.units[slot].fate == chosen.units[slot].fate }
     same_vanished(before.in_use(), chosen.units, seated.units)
-    prove order == staying + leaving
-    prove every slot in leaving {
-      before.in_use().has(slot) and not staying.has(slot) and @units[slot].fate is :vanished
+    prove order == declared + left_out
+    prove every slot in left_out {
+      before.in_use().has(slot) and not declared.has(slot) and @units[slot].fate is :vanished
     }
 
-    prove every slot in leaving {
+    prove every slot in left_out {
       is_fading_from(before.units[slot], @units[slot], @now + @fade_out)
     }
 
-    prove every at, slot in staying {
-      not leaving.has(slot)
+    prove every at, slot in declared {
+      not left_out.has(slot)
         and is_seated(chosen.units[slot], @units[slot], nodes[at], @now + @rises[at])
     }
 
     // No unit is lost.
-    prove every slot in before.in_use() { staying.has(slot) or leaving.has(slot) }
+    prove every slot in before.in_use() { declared.has(slot) or left_out.has(slot) }
     prove every slot in before.in_use() {
       order.has(slot) and @units[slot].node.id == before.units[slot].node.id
     }
 
-    prove leaving.all_distinct(slot => @units[slot].node.id)
+    prove left_out.all_distinct(slot => @units[slot].node.id)
 
-    // No id has two slots, since a node with a leaving unit's id would have kept that unit.
-    prove every slot in leaving {
+    // No id has two slots, since a node with a left-out unit's id would have kept that unit.
+    prove every slot in left_out {
       every node in nodes { node.id != @units[slot].node.id }
     }
 
@@ -219,7 +219,7 @@ internal fn Roster.admit(edit self, nodes: [Node], fade_ins: FadeIns) {
     // The order only rearranges the start of the ranking, and the fades still end in turn.
     prove every slot in order { @ranking[..new_size].has(slot) }
     prove every slot in @ranking[new_size..] { not order.has(slot) }
-    prove before.fades_are_in_order(leaving)
+    prove before.fades_are_in_order(left_out)
   }
 
   @adopt_ranking(new_size)

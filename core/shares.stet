@@ -1,4 +1,4 @@
-// How a unit's output is divided among its own place and the ones that it's leaving.
+// How a unit's output is divided among its own place and its departures (see moves.stet).
 
 import ./fades { Fade, Frames }
 import ./index { Slot }
@@ -19,7 +19,7 @@ pub type Share {
 // How large a part it is, from 0 to 1, at this frame of the block. It applies after the gain.
 pub fn Share.level(self, frame: Frames) -> F32 { @fade.gain(@block_start + frame) }
 
-// A unit's shares: first its own place's, and then those that are falling, from the newest.
+// A unit's shares: first its own place's, and then those of the places it's leaving, newest first.
 pub type Shares { own: Share?, departures: [Departure], outputs: [u32], block_start: Int }
 
 internal fn Shares.new(slot: Slot, roster: Roster, moves: Moves, wiring: Wiring) -> Shares {
@@ -41,7 +41,7 @@ pub Shares is Iterator {
   fn next(edit self) -> Share? {
     if @own.take() is some(own) { return own }
 
-    // Falls all have one length, so once one has ended, the older ones have too.
+    // Departures all have one length, so once one has ended, the older ones have too.
     Departure { place, share } = try @departures.first()
     if share.has_died_away(@block_start) { return none }
     output = @outputs[0]

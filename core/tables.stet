@@ -159,14 +159,14 @@ pub fn Table.apply(edit self, patch: Patch<S>, start: fn(S) -> State) fails NoRo
     }
   }
 
-  // A move begins a whole fall at the old place, and ends any at the new one. The others go on.
+  // A move begins a whole departure from the old place, and ends any from the new. Others go on.
   claim if succeeds {
     every id: UnitId {
       every place: UnitPath {
         every left: Frames {
-          has_just_left = before.host_of(id) == place and left == @fade_length()
+          has_just_moved = before.host_of(id) == place and left == @fade_length()
           @is_leaving(id, place, left)
-            == (@host_of(id) != place and (has_just_left or before.is_leaving(id, place, left)))
+            == (@host_of(id) != place and (has_just_moved or before.is_leaving(id, place, left)))
         }
       }
     }
@@ -181,7 +181,7 @@ pub fn Table.apply(edit self, patch: Patch<S>, start: fn(S) -> State) fails NoRo
 
   extra = @moves.slots_needed(@roster, patch.nodes, patch.hosts)
   if @roster.refusal(patch.nodes, extra) is some(no_room) { fail no_room }
-  if not @moves.stays_idle(patch.hosts) {
+  if not @moves.stays_a_tree(patch.hosts) {
     if find_loop(edit @graph, @roster, @moves, patch) is some(found) { fail found }
   }
 
@@ -357,7 +357,7 @@ pub fn Table.advance(edit self, frames: Frames) {
     }
   }
 
-  // So does each fall, without a visit to any of them.
+  // So does each departure, without a visit to any of them.
   claim identical(@moves, old @moves) and @roster.now == old @roster.now + frames
 
   // Each unit that goes gives its slot back.
@@ -421,14 +421,14 @@ pub spec fn Table.fade_length(self) -> Int { @roster.fade_out }
 pub spec fn Table.fade_in_length(self) -> Int { @roster.fade_in }
 
 // Whether the last edit left no unit inside another by a global name, and none leaving a place.
-pub spec fn Table.is_tree(self) -> Bool { @moves.is_idle }
+pub spec fn Table.is_tree(self) -> Bool { @moves.is_tree }
 
 // The path that a unit is inside by its global name, or the root if there's none.
 pub spec fn Table.host_of(self, id: UnitId) -> UnitPath? { @moves.host_of(try @roster.slot_of(id)) }
 
-// Whether the unit has a share of this place that will fall for this many more frames.
+// Whether the unit is leaving this place, in a departure that will last this many more frames.
 pub spec fn Table.is_leaving(self, id: UnitId, place: UnitPath, left: Int) -> Bool {
   left > 0
     and @roster.slot_of(id) is some(slot)
-    and @moves.falls_until(slot, place, @roster.now + left)
+    and @moves.has_departure_until(slot, place, @roster.now + left)
 }

@@ -55,14 +55,14 @@ internal fn Wiring.rebuild(edit self, roster: Roster, moves: Moves, edit graph: 
     @buses[slot] = Buses { input: 1 + roster.path_number(node.id.path), output }
   }
 
-  if not moves.is_idle {
+  if not moves.is_tree {
     for slot in slots { @connect(slot, roster, moves, edit graph) }
 
     if graph.search() is not none { panic("an edit with a loop is refused") }
   }
 
   group_slots(slots, edit @order[..slots.size], edit @level_starts[..slots.size + 1], slot => {
-    if moves.is_idle { return slots.size - 1 - roster.units[slot].node.depth }
+    if moves.is_tree { return slots.size - 1 - roster.units[slot].node.depth }
     slots.size - graph.level(@buses[slot].input)
   })
 
@@ -84,7 +84,7 @@ fn Wiring.connect(edit self, slot: Slot, roster: Roster, moves: Moves, edit grap
   }
 }
 
-// A place that's being left may have no unit. Its share then goes to one more bus, which nothing
+// A departure's place may have no unit. Its share then goes to one more bus, which nothing
 // reads. The departure has a slot, so that bus is still within the capacity.
 fn Wiring.bus_for(edit self, place: UnitPath, roster: Roster) -> u32 {
   if place == root { return master_bus }

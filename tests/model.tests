@@ -35,7 +35,7 @@ data PlainShare { place: Text, level: F64, frames_left: Int }
 data PlainUnit {
   declared: Declared,
   state: State,
-  is_leaving: Bool = false,
+  is_fading_out: Bool = false,
   gain: F64 = 0.0,
   frames_left: Int,
   shares: List<PlainShare>,
@@ -65,7 +65,7 @@ fn plain_rise(units: [PlainUnit], declared: Declared, fades: Fades) -> Int {
   })
 
   own = declared.fade_in else return if others.is_empty() { fades.fade_in } else { fades.fade_out }
-  if others.any(unit => not unit.is_leaving) { return fades.fade_out }
+  if others.any(unit => not unit.is_fading_out) { return fades.fade_out }
   max(Int(own), others.map(unit => unit.frames_left).max() else 0)
 }
 
@@ -80,8 +80,8 @@ fn plain_edit(units: [PlainUnit], patch: [Declared], step: Int, fades: Fades) ->
       }
       some(unit) => {
         shares = plain_move(unit, declared.parent, fades)
-        frames_left = if unit.is_leaving { rise } else { unit.frames_left }
-        PlainUnit { ..unit, declared, is_leaving: false, frames_left, shares }
+        frames_left = if unit.is_fading_out { rise } else { unit.frames_left }
+        PlainUnit { ..unit, declared, is_fading_out: false, frames_left, shares }
       }
     }
   })
@@ -92,8 +92,8 @@ fn plain_edit(units: [PlainUnit], patch: [Declared], step: Int, fades: Fades) ->
 
   for unit in units {
     if patch.any(declared => is_same(unit.declared, declared)) { continue }
-    frames_left = if unit.is_leaving { unit.frames_left } else { Int(fades.fade_out) }
-    next.push(PlainUnit { ..unit, is_leaving: true, frames_left })
+    frames_left = if unit.is_fading_out { unit.frames_left } else { Int(fades.fade_out) }
+    next.push(PlainUnit { ..unit, is_fading_out: true, frames_left })
   }
 
   next
@@ -129,7 +129,7 @@ fn plain_gains(unit: PlainUnit, frames: Frames) -> List<F64> {
 }
 
 fn expect_voice(voice: Voice, unit: PlainUnit, frames: Frames) {
-  expect voice.id == unit.declared.id and voice.is_fading_out() == unit.is_leaving
+  expect voice.id == unit.declared.id and voice.is_fading_out() == unit.is_fading_out
   for frame, gain in plain_gains(unit, frames) {
     expect (F64(voice.gain(frame)) - gain).abs() < 1e-6
   }
@@ -150,13 +150,13 @@ fn plain_frame(edit units: List<PlainUnit>, edit removed: List<State>) {
   for edit unit in units {
     plain_share_frame(edit unit.shares, unit.declared.parent)
     if unit.frames_left == 0 { continue }
-    target = if unit.is_leaving { 0.0 } else { 1.0 }
+    target = if unit.is_fading_out { 0.0 } else { 1.0 }
     unit.gain += (target - unit.gain) / F64(unit.frames_left)
     unit.frames_left -= 1
-    if unit.is_leaving and unit.frames_left == 0 { removed.push(unit.state) }
+    if unit.is_fading_out and unit.frames_left == 0 { removed.push(unit.state) }
   }
 
-  units.retain(unit => not unit.is_leaving or unit.frames_left > 0)
+  units.retain(unit => not unit.is_fading_out or unit.frames_left > 0)
 }
 
 // Each unit passes on what it hears, plus its knob, to every place where it has a share.

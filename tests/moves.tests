@@ -110,7 +110,7 @@ test "a move that's undone turns both shares around" {
   stage.expect_shares(bass, [(root, 1.0)])
 }
 
-test "a second move leaves the first one's fall alone" {
+test "a second move leaves the first one's departure alone" {
   var stage = full_bass()
   stage.play(wrap(), 480)
   stage.play(wrap("hall", :echo), 480)
@@ -172,7 +172,7 @@ test "a place that's being left needs a slot, and waiting won't make one" {
   stage.expect_shares(bass, [(root, 1.0)])
 }
 
-test "it gives the slot back when its fall ends" {
+test "a departure gives its slot back when it ends" {
   var stage = full_bass(capacity: 4), with_hat = wrap()
   _ = with_hat.add(:drone, name: "hat")
   stage.play(wrap(), 4799)
