@@ -14,15 +14,14 @@
 
 import ./fades { Fade, Frames }
 import ./index { Capacity, Slot }
-import ./patches { Hosts, Node }
+import ./patches { Host, Hosts, Node }
 import ./paths { UnitId, UnitPath, root }
 import ./roster { ExtraSlots, Roster }
 
 internal data Departure { place: UnitPath, share: Fade }
 
-// `host` is the path that a unit is inside by its global name, or the root for any other unit.
-// `share` is that of its own place, and departures[first..end] are its own, with the newest first.
-internal data Placing { host: UnitPath, share: Fade, first: u32 = 0, end: u32 = 0 }
+// `share` is that of the unit's own place, and departures[first..end] are its own, newest first.
+internal data Placing { host: Host?, share: Fade, first: u32 = 0, end: u32 = 0 }
 
 internal type Moves {
   placings: List<Placing>,
@@ -36,21 +35,21 @@ internal type Moves {
   claim @departures.size == @next_departures.size
   claim every placing in @placings { placing.first <= placing.end <= @departures.size }
 
-fn settled_in(host: UnitPath) -> Placing { Placing { host, share: fades.fade_in(1.0, 0, 0) } }
+fn settled_in(host: Host?) -> Placing { Placing { host, share: fades.fade_in(1.0, 0, 0) } }
 
 internal fn Moves.new(capacity: Capacity) -> Moves {
   claim result.is_tree
 
   unused = Departure { place: root, share: fades.fade_out(0.0, -1, 1) }
   Moves {
-    placings: List.filled(capacity, settled_in(root)),
+    placings: List.filled(capacity, settled_in(none)),
     departures: List.filled(capacity, unused),
     next_departures: List.filled(capacity, unused),
   }
 }
 
 internal fn Moves.placing(self, slot: Slot) -> Placing {
-  if @is_tree { settled_in(root) } else { @placings[slot] }
+  if @is_tree { settled_in(none) } else { @placings[slot] }
 }
 
 // This includes any that have ended since the last edit. Those come last.
@@ -60,9 +59,12 @@ internal fn Moves.departures_of(self, slot: Slot) -> [Departure] {
 }
 
 internal fn Moves.place_of(self, roster: Roster, slot: Slot) -> UnitPath {
-  host = @placing(slot).host
-  if host == root { roster.units[slot].node.parent } else { host }
+  @placing(slot).host else roster.units[slot].node.parent
 }
+
+// The place that a unit moves to or from. Only one with a global name can, and its parent is the
+// root.
+fn global_place(host: Host?) -> UnitPath { host else root }
 
 // Whether an edit with these hosts can skip all the work on moves and loops.
 internal fn Moves.stays_a_tree(self, hosts: Hosts) -> Bool { @is_tree and hosts.is_empty() }
@@ -82,14 +84,14 @@ internal fn Moves.slots_needed(self, roster: Roster, nodes: [Node], hosts: Hosts
   for at, node in nodes {
     invariant now
       == @departure_count(roster)
-        + nodes[..at].count(other => @needs_slot(roster, other.id, host_in(hosts, other.id)))
+        + nodes[..at].count(other => @needs_slot(roster, other.id, hosts.get(other.id.path)))
 
     slot = roster.find(node.id) else continue
-    host = hosts.get(node.id.path) else root
+    host = hosts.get(node.id.path)
     if host == @placing(slot).host { continue }
 
     // A move back trades one departure for another.
-    if not @has_departure_from(slot, host, roster.now) { now += 1 }
+    if not @has_departure_from(slot, global_place(host), roster.now) { now += 1 }
 
     // After the wait, a unit that's now fading would start afresh, and not move.
     if not roster.units[slot].fade.is_out { after_fades += 1 }
@@ -117,11 +119,11 @@ internal fn Moves.follow(edit self, roster: Roster, hosts: Hosts) {
     every place: UnitPath {
       every left: Frames {
         ends = roster.now + left
-        has_just_moved = earlier.host_of(slot) == place and left == roster.fade_out
+        has_just_moved = (earlier.host_of(slot) else root) == place and left == roster.fade_out
         left == 0
           or @has_departure_until(slot, place, ends)
             == (roster.units[slot].fate is not :started
-              and @host_of(slot) != place
+              and (@host_of(slot) else root) != place
               and (has_just_moved or earlier.has_departure_until(slot, place, ends)))
       }
     }
@@ -141,7 +143,7 @@ internal fn Moves.follow(edit self, roster: Roster, hosts: Hosts) {
       @placings.get(done) is some(placing)
         and placing.end <= end
         and placing.host == earlier.next_host(done, roster, hosts)
-        and (has_hosts or placing.host == root)
+        and (has_hosts or placing.host is none)
         and identical(
           @next_departures[placing.first..placing.end],
           earlier.departures_after_edit(done, roster, hosts),
@@ -149,14 +151,14 @@ internal fn Moves.follow(edit self, roster: Roster, hosts: Hosts) {
     }
 
     unit = roster.units[slot]
-    declared = hosts.get(unit.node.id.path) else root
+    declared = hosts.get(unit.node.id.path)
     before = if unit.fate is :started { settled_in(declared) } else { @placing(slot) }
     host = if unit.fate is :vanished { before.host } else { declared }
     departures = @departures[before.first..before.end]
     (share, count) = move(before, departures, host, roster, edit @next_departures[end..])
     @placings[slot] = Placing { host, share, first: end, end: end + count }
     end += count
-    if host != root { has_hosts = true }
+    if host is not none { has_hosts = true }
   }
 
   swap(edit @departures, edit @next_departures)
@@ -166,7 +168,7 @@ internal fn Moves.follow(edit self, roster: Roster, hosts: Hosts) {
   }
 }
 
-// Puts one unit in `host`, where it may be already. Returns its share there, and how many
+// Gives one unit this host, which it may have already. Returns its share of its place, and how many
 // departures it then has, which are written to the start of `after`.
 //
 // Every other share is gone within `fade_out`, and the new one takes that long to rise. So it gains
@@ -174,7 +176,7 @@ internal fn Moves.follow(edit self, roster: Roster, hosts: Hosts) {
 fn move(
   before: Placing,
   departures: [Departure],
-  host: UnitPath,
+  host: Host?,
   roster: Roster,
   edit after: [Departure],
 ) -> (Fade, u32) {
@@ -185,14 +187,14 @@ fn move(
   var share = before.share, count: u32 = 0
   if host != before.host {
     old_share = fades.fade_out(before.share.gain(now), now, length)
-    after[0] = Departure { place: before.host, share: old_share }
+    after[0] = Departure { place: global_place(before.host), share: old_share }
     count = 1
     share = fades.fade_in(0.0, now, length)
   }
 
   for departure in departures {
     if departure.share.has_died_away(now) { continue }
-    if departure.place == host {
+    if departure.place == global_place(host) {
       share = fades.fade_in(departure.share.gain(now), now, length)
     } else {
       after[count] = departure
@@ -206,13 +208,11 @@ fn move(
 // The claims are written in terms of these definitions, which are never compiled. Some say again
 // what a function above works out, and are kept apart from it so that one slip can't change both.
 
-spec fn host_in(hosts: Hosts, id: UnitId) -> UnitPath { hosts.get(id.path) else root }
-
 spec fn Moves.placing_of(self, slot: Slot) -> Placing {
-  if not @is_tree and @placings.get(slot) is some(placing) { placing } else { settled_in(root) }
+  if not @is_tree and @placings.get(slot) is some(placing) { placing } else { settled_in(none) }
 }
 
-internal spec fn Moves.host_of(self, slot: Slot) -> UnitPath { @placing_of(slot).host }
+internal spec fn Moves.host_of(self, slot: Slot) -> Host? { @placing_of(slot).host }
 
 // The departures that a unit had just after the last edit.
 spec fn Moves.kept_departures(self, slot: Slot) -> [Departure] {
@@ -242,7 +242,7 @@ internal spec fn Moves.slots_after(self, roster: Roster, nodes: [Node], hosts: H
   claim result >= 0 and if @is_tree and hosts.is_empty() { result == 0 }
 
   @departure_count(roster)
-    + nodes.count(node => @needs_slot(roster, node.id, host_in(hosts, node.id)))
+    + nodes.count(node => @needs_slot(roster, node.id, hosts.get(node.id.path)))
 }
 
 spec fn Moves.departure_count(self, roster: Roster) -> Int {
@@ -251,11 +251,11 @@ spec fn Moves.departure_count(self, roster: Roster) -> Int {
   )
 }
 
-// Whether this unit is here, and has no share yet in this host.
-spec fn Moves.needs_slot(self, roster: Roster, id: UnitId, host: UnitPath) -> Bool {
+// Whether this unit is here, and has no share yet of the place that this host would give it.
+spec fn Moves.needs_slot(self, roster: Roster, id: UnitId, host: Host?) -> Bool {
   roster.slot_of(id) is some(slot)
     and @host_of(slot) != host
-    and not @has_kept_departure_from(slot, host, roster.now)
+    and not @has_kept_departure_from(slot, host else root, roster.now)
 }
 
 // Whether a unit with this path has a share of this place.
@@ -263,14 +263,14 @@ internal spec fn Moves.feeds(self, roster: Roster, path: UnitPath, place: UnitPa
   any slot in roster.in_use() {
     roster.units.get(slot) is some(unit)
       and unit.node.id.path == path
-      and (place == (if @host_of(slot) == root { unit.node.parent } else { @host_of(slot) })
+      and (place == (@host_of(slot) else unit.node.parent)
         or @has_kept_departure_from(slot, place, roster.now))
   }
 }
 
-internal spec fn Moves.next_host(self, slot: Slot, roster: Roster, hosts: Hosts) -> UnitPath {
-  unit = roster.units.get(slot) else return root
-  if unit.fate is :vanished { @host_of(slot) } else { host_in(hosts, unit.node.id) }
+internal spec fn Moves.next_host(self, slot: Slot, roster: Roster, hosts: Hosts) -> Host? {
+  unit = try roster.units.get(slot)
+  if unit.fate is :vanished { @host_of(slot) } else { hosts.get(unit.node.id.path) }
 }
 
 spec fn Moves.departures_after_edit(self, slot: Slot, roster: Roster, hosts: Hosts) -> [Departure] {
@@ -286,13 +286,14 @@ spec fn Moves.departures_after_edit(self, slot: Slot, roster: Roster, hosts: Hos
 spec fn departures_after_move(
   before: Placing,
   departures: [Departure],
-  host: UnitPath,
+  host: Host?,
   roster: Roster,
 ) -> [Departure] {
   lasting = departures.filter(
-    departure => not departure.share.has_died_away(roster.now) and departure.place != host
+    departure => not departure.share.has_died_away(roster.now)
+      and departure.place != (host else root)
   )
   if host == before.host { return lasting }
   share = fades.fade_out(before.share.gain(roster.now), roster.now, roster.fade_out)
-  [Departure { place: before.host, share }] + lasting
+  [Departure { place: before.host else root, share }] + lasting
 }

@@ -14,8 +14,11 @@ pub trait Sound: Owned + Copy {
 // root, and so are those of a unit with a global name, wherever it's declared.
 internal data Node { id: UnitId, parent: UnitPath, depth: Size }
 
-// For the path of each unit that's inside another by a global name, the path of that other.
-internal type Hosts = Map<UnitPath, UnitPath>
+// A unit's path, when another unit is inside it by a global name. moves.stet explains the word.
+internal type Host = UnitPath where it != root
+
+// The host for the path of each unit that has one.
+internal type Hosts = Map<UnitPath, Host>
 
 // For the path of each unit that has a fade-in of its own, that length.
 internal type FadeIns = Map<UnitPath, Frames>
@@ -195,7 +198,6 @@ pub fn Patch.add_global(
   id
 }
 
-// The path of the unit that this one was declared inside, or the root if it's at the top.
 internal fn Patch.place_of(self, node: Node) -> UnitPath {
   @hosts.get(node.id.path) else node.parent
 }

@@ -423,8 +423,11 @@ pub spec fn Table.fade_in_length(self) -> Int { @roster.fade_in }
 // Whether the last edit left no unit inside another by a global name, and none leaving a place.
 pub spec fn Table.is_tree(self) -> Bool { @moves.is_tree }
 
-// The path that a unit is inside by its global name, or the root if there's none.
-pub spec fn Table.host_of(self, id: UnitId) -> UnitPath? { @moves.host_of(try @roster.slot_of(id)) }
+// The path that a unit is inside by its global name. Like `Patch.host_of`, this gives the root for
+// a unit with no host, since none means that the unit isn't here.
+pub spec fn Table.host_of(self, id: UnitId) -> UnitPath? {
+  some(@moves.host_of(try @roster.slot_of(id)) else paths.root)
+}
 
 // Whether the unit is leaving this place, in a departure that will last this many more frames.
 pub spec fn Table.is_leaving(self, id: UnitId, place: UnitPath, left: Int) -> Bool {

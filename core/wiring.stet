@@ -74,7 +74,7 @@ fn Wiring.connect(edit self, slot: Slot, roster: Roster, moves: Moves, edit grap
   claim if (old graph).is_unsearched() { graph.is_unsearched() }
 
   placing = moves.placing(slot)
-  if placing.host != root { @buses[slot].output = @bus_for(placing.host, roster) }
+  if placing.host is some(host) { @buses[slot].output = @bus_for(host, roster) }
   Buses { input, output } = @buses[slot]
   graph.link(input, output)
   for at, departure in moves.departures_of(slot) {
