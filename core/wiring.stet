@@ -1,5 +1,7 @@
-// Keeps the shape of the tree, so that a fading unit goes on feeding its parent after the patch
-// that declared it has gone.
+// Works out which bus each unit reads and each share goes to, and an order to play the units in.
+// Without global names, sound flows up the tree of paths. With them, a unit can stand inside any
+// host and feed several places at once, so the links form a graph (moves.stet has the words).
+// Fading units are wired too, so each goes on feeding its place after its patch has gone.
 //
 // Each path has a numbered bus, which the units just below it add to. Since a bus belongs to a path
 // and not to a unit, an effect that's fading hears the same input as the one that replaces it.
@@ -55,18 +57,27 @@ internal fn Wiring.rebuild(edit self, roster: Roster, moves: Moves, edit graph: 
     @buses[slot] = Buses { input: 1 + roster.path_number(node.id.path), output }
   }
 
-  if not moves.is_tree {
+  // In a tree, each unit feeds only its parent, so its depth says when to play it, at no cost. But
+  // a depth is counted along the path, and knows nothing of hosts or departures. With any of those,
+  // it takes a search of the links to find each unit's longest way to the top.
+  if moves.is_tree {
+    group_slots(
+      slots,
+      edit @order[..@size],
+      edit @level_starts[..@size + 1],
+      slot => slots.size - 1 - roster.units[slot].node.depth,
+    )
+  } else {
     for slot in slots { @connect(slot, roster, moves, edit graph) }
-
     if graph.search() is not none { panic("an edit with a loop is refused") }
+    group_slots(
+      slots,
+      edit @order[..@size],
+      edit @level_starts[..@size + 1],
+      slot => slots.size - graph.level(@buses[slot].input),
+    )
+    graph.clear()
   }
-
-  group_slots(slots, edit @order[..slots.size], edit @level_starts[..slots.size + 1], slot => {
-    if moves.is_tree { return slots.size - 1 - roster.units[slot].node.depth }
-    slots.size - graph.level(@buses[slot].input)
-  })
-
-  graph.clear()
 }
 
 // Gives each of a unit's shares the bus of its place, and links the unit's input to those buses.
