@@ -7,7 +7,7 @@ import ./core/index
 import ./core/loops
 import ./core/patches
 import ./core/paths
-import ./core/roster
+import ./core/room
 import ./core/shares
 import ./core/tables
 import ./core/voices
@@ -22,7 +22,7 @@ pub type PatchError = patches.PatchError
 pub type Table<S: Sound, State: Owned> = tables.Table<S, State>
 pub type Capacity = index.Capacity
 pub type Frames = fades.Frames
-pub type NoRoom = roster.NoRoom
+pub type NoRoom = room.NoRoom
 pub type Loop = loops.Loop
 pub type Occupant<S: Sound, State: Owned> = tables.Occupant<S, State>
 pub type Voice = voices.Voice

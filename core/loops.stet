@@ -6,6 +6,7 @@
 import ./graphs { Graph, Link }
 import ./moves { Moves }
 import ./patches { Patch, Sound }
+import ./path_numbers
 import ./paths { UnitId, UnitPath, root }
 import ./roster { Roster }
 
@@ -106,8 +107,8 @@ fn add_link<S: Sound>(
 fn point_of<S: Sound>(path: UnitPath, roster: Roster, patch: Patch<S>) -> Size? {
   claim if result is some(point) { path_at(point, roster, patch) == path }
 
-  if roster.find_path(path) is some(number) { return 1 + Int(number) }
-  1 + roster.path_limit() + try patch.position_of(path)
+  if path_numbers.find(roster, path) is some(number) { return 1 + Int(number) }
+  1 + path_numbers.limit(roster) + try patch.position_of(path)
 }
 
 // The claims are written in terms of these definitions, which are never compiled.
@@ -146,10 +147,10 @@ spec fn would_feed<S: Sound>(
 }
 
 spec fn path_at<S: Sound>(point: Int, roster: Roster, patch: Patch<S>) -> UnitPath? {
-  if point <= roster.path_count() {
-    roster.path_at(point - 1)
+  if point <= path_numbers.count(roster) {
+    path_numbers.path_at(roster, point - 1)
   } else {
-    patch.path_at(point - 1 - roster.path_count())
+    patch.path_at(point - 1 - path_numbers.count(roster))
   }
 }
 

@@ -16,7 +16,8 @@ import ./fades { Fade, Frames }
 import ./index { Capacity, Slot }
 import ./patches { Host, Hosts, Node }
 import ./paths { UnitId, UnitPath, root }
-import ./roster { ExtraSlots, Roster }
+import ./room { ExtraSlots }
+import ./roster { Roster }
 
 internal data Departure { place: UnitPath, share: Fade }
 

@@ -5,7 +5,7 @@ part roster_terms
 import ./fades { Fade, Frames }
 import ./index { Capacity, Slot, SlotIndex }
 import ./patches { FadeIns, Node }
-import ./paths { UnitId, UnitPath, root }
+import ./paths { UnitId, root }
 import ./search { count_leading }
 
 // What the latest edit made of a unit.
@@ -24,7 +24,7 @@ internal type Roster {
 
   // During an edit, how long the patch's units take to rise, for those that start or return.
   rises: List<Frames>,
-  index: SlotIndex,
+  internal readonly index: SlotIndex,
   internal readonly fade_in: Frames,
   internal readonly fade_out: Frames,
 
@@ -32,22 +32,6 @@ internal type Roster {
   indexed_ids: ProofOnly<List<UnitId>>,
   indexed_size: ProofOnly<Size> = proof_only(0),
 } where fade_out > 0
-
-// What an edit needs beside a slot for each unit, if it's made now or once all the fades have
-// ended.
-internal data ExtraSlots { now: Size, after_fades: Size }
-
-// `needed` counts the new patch's units, those that would be fading beside them, and the places
-// that units would be leaving. `fits_after_fades` says whether the edit would fit once the units
-// and the shares that are now fading have gone.
-pub data NoRoom { needed: Int, capacity: Int, fits_after_fades: Bool }
-
-NoRoom is Shown {
-  fn text(self) -> Text {
-    advice = if @fits_after_fades { "wait for the fades to end" } else { "remove some units first" }
-    "the edit needs {@needed.with_noun("slot", "slots")} and the table has {@capacity}: {advice}"
-  }
-}
 
 internal fn Roster.new(capacity: Capacity, fade_in: Frames, fade_out: Frames) -> Roster {
   require fade_out > 0
@@ -83,22 +67,6 @@ internal fn Roster.find(self, id: UnitId) -> Slot? {
   // A unit that has been removed stays in the index until the next edit.
   if @is_vacant(slot) { none } else { slot }
 }
-
-// Just after an edit, this gives each path on the roster a different number below `size`.
-internal fn Roster.path_number(self, path: UnitPath) -> u32 {
-  @index.first_position(path, slot => @id_in(slot))
-}
-
-// The number of a path that was on the roster at the last edit, and none for any other.
-internal fn Roster.find_path(self, path: UnitPath) -> u32? {
-  claim if result is some(number) { @path_at(number) == path }
-
-  number = @path_number(path)
-  if @id_in(try @index.slots().get(number)).path == path { number } else { none }
-}
-
-// Every path's number is below this.
-internal fn Roster.path_limit(self) -> Size { @index.slots().size }
 
 // Lets time pass, and vacates the slots of all the units whose fades have ended.
 internal fn Roster.advance(edit self, frames: Frames) {
@@ -273,23 +241,6 @@ fn Roster.seat_all(edit self, nodes: [Node]) {
 
     @seat(node, @next_ranking[at], @rises[at])
   }
-}
-
-// Every unit here keeps its slot through an edit, if only to fade, so newcomers need vacant ones.
-internal fn Roster.refusal(self, nodes: [Node], extra: ExtraSlots) -> NoRoom? {
-  proved require @is_searchable()
-  claim (result is none) == (@size + @newcomers(nodes) + extra.now <= @units.size)
-
-  capacity = @units.size
-  if @size + nodes.size + extra.now <= capacity { return none }
-  units = @size + nodes.count(node => @find(node.id) is none)
-  needed = units + extra.now
-  if needed <= capacity { return none }
-
-  fading = @ranking[..@size].count(slot => @units[slot].fade.is_out)
-  returning = nodes.count(node => @find(node.id) is some(slot) and @units[slot].fade.is_out)
-  needed_later = units - (fading - returning) + extra.after_fades
-  NoRoom { needed, capacity, fits_after_fades: needed_later <= capacity }
 }
 
 // Ranks each node's own slot, or else a vacant one. Returns how many slots are then in use.

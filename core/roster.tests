@@ -1,3 +1,5 @@
+import ./room { ExtraSlots, find_shortage }
+
 type Few = Int where 0 <= it <= 3
 type Step = admit(List<(Few, Bool)>) | advance(Few)
 
@@ -28,7 +30,10 @@ test "slots stay ranked, and only vacant ones change hands" (spare: Few, steps: 
       :admit(units) => {
         before = copy roster
         nodes = nodes_for(units)
-        if roster.refusal(nodes, ExtraSlots { now: 0, after_fades: 0 }) is not none { continue }
+        if find_shortage(roster, nodes, ExtraSlots { now: 0, after_fades: 0 }) is not none {
+          continue
+        }
+
         roster.admit(nodes, fade_ins: Map())
         for at, node in nodes {
           slot = roster.ranking[at]

@@ -58,13 +58,6 @@ spec fn Roster.is_own_rise(self, id: UnitId, own: Frames, length: Int) -> Bool {
   }
 }
 
-// The path that has this number.
-internal spec fn Roster.path_at(self, number: Int) -> UnitPath? {
-  @units.get(try @index.listed().get(number))?.node.id.path
-}
-
-internal spec fn Roster.path_count(self) -> Int { @index.listed().size }
-
 // What `find` should answer, without an index.
 internal spec fn Roster.slot_of(self, id: UnitId) -> Slot? {
   slot_among(@in_use(), @indexed_ids, id)

@@ -7,7 +7,8 @@ import ./loops { Loop, find_loop }
 import ./moves { Moves }
 import ./patches { Patch, Sound }
 import ./paths { UnitId, UnitPath }
-import ./roster { NoRoom, Roster }
+import ./room { NoRoom, find_shortage }
+import ./roster { Roster }
 import ./shares { Shares }
 import ./voices { Voice }
 import ./wiring { Wiring }
@@ -180,7 +181,7 @@ pub fn Table.apply(edit self, patch: Patch<S>, start: fn(S) -> State) fails NoRo
   }
 
   extra = @moves.slots_needed(@roster, patch.nodes, patch.hosts)
-  if @roster.refusal(patch.nodes, extra) is some(no_room) { fail no_room }
+  if find_shortage(@roster, patch.nodes, extra) is some(no_room) { fail no_room }
   if not @moves.stays_a_tree(patch.hosts) {
     if find_loop(edit @graph, @roster, @moves, patch) is some(found) { fail found }
   }

@@ -10,6 +10,7 @@ import ./graphs { Graph }
 import ./groups { group_slots }
 import ./index { Capacity, Slot }
 import ./moves { Moves }
+import ./path_numbers { number_of }
 import ./paths { UnitPath, root }
 import ./roster { Roster }
 
@@ -53,8 +54,8 @@ internal fn Wiring.rebuild(edit self, roster: Roster, moves: Moves, edit graph: 
   @bus_count = slots.size + 1
   for slot in slots {
     node = roster.units[slot].node
-    output = if node.depth == 0 { master_bus } else { 1 + roster.path_number(node.parent) }
-    @buses[slot] = Buses { input: 1 + roster.path_number(node.id.path), output }
+    output = if node.depth == 0 { master_bus } else { 1 + number_of(roster, node.parent) }
+    @buses[slot] = Buses { input: 1 + number_of(roster, node.id.path), output }
   }
 
   // In a tree, each unit feeds only its parent, so its depth says when to play it, at no cost. But
@@ -99,7 +100,7 @@ fn Wiring.connect(edit self, slot: Slot, roster: Roster, moves: Moves, edit grap
 // reads. The departure has a slot, so that bus is still within the capacity.
 fn Wiring.bus_for(edit self, place: UnitPath, roster: Roster) -> u32 {
   if place == root { return master_bus }
-  if roster.find_path(place) is some(number) { return 1 + number }
+  if path_numbers.find(roster, place) is some(number) { return 1 + number }
   @bus_count = @size + 2
   u32(@size + 1)
 }
