@@ -6,6 +6,7 @@ import ./fades { Fade, Frames }
 import ./index { Capacity, Slot, SlotIndex }
 import ./patches { FadeIns, Node }
 import ./paths { UnitId, root }
+import ./rises { is_whole_rise, rise_length }
 import ./search { count_leading }
 
 // What the latest edit made of a unit.
@@ -120,7 +121,7 @@ internal fn Roster.admit(edit self, nodes: [Node], fade_ins: FadeIns) {
   claim every node in nodes {
     if before.rise_left(node.id) is none {
       @rise_left(node.id) is some(length)
-        and before.is_whole_rise(node.id, fade_ins.get(node.id.path), length)
+        and is_whole_rise(before, node.id, fade_ins.get(node.id.path), length)
     } else {
       identical(@fade_of(node.id), before.fade_of(node.id))
     }
@@ -281,66 +282,14 @@ fn Roster.choose_rises(edit self, nodes: [Node], fade_ins: FadeIns) {
   claim @rises.size == old @rises.size
   claim every at, node in nodes {
     if @units[@next_ranking[at]].fade.is_out {
-      @is_whole_rise(node.id, fade_ins.get(node.id.path), @rises[at])
+      is_whole_rise(self, node.id, fade_ins.get(node.id.path), @rises[at])
     }
   }
 
   for at, node in nodes {
     if not @units[@next_ranking[at]].fade.is_out { continue }
-    @rises[at] = match fade_ins.get(node.id.path) {
-      none => @rise_length(node.id)
-      some(own) => @own_rise_length(node.id, own)
-    }
+    @rises[at] = rise_length(self, node.id, fade_ins.get(node.id.path))
   }
-}
-
-// The other kinds at a path fall silent within `fade_out`. A unit that takes as long to rise gains
-// no faster than they lose, so the total there never passes 1.
-fn Roster.rise_length(self, id: UnitId) -> Frames {
-  proved require @is_searchable()
-  claim result == if @has_other_kind(id) { @fade_out } else { @fade_in }
-
-  is_swap = @index.near(id.path).any(slot => {
-    other = @id_in(slot)
-    other.path == id.path and other.kind != id.kind and not @is_vacant(slot)
-  })
-
-  if is_swap { @fade_out } else { @fade_in }
-}
-
-// A unit's own length gives way only to the other kinds at its path. One that's playing is being
-// swapped for it, and the two stay level only if both take `fade_out`. One that's already fading
-// has to be gone before the rise ends, or the total would pass 1. Their gains aren't read, since
-// those depend on their own fade-ins.
-fn Roster.own_rise_length(self, id: UnitId, own: Frames) -> Frames {
-  proved require @is_searchable()
-  claim @is_own_rise(id, own, result)
-
-  var length = own
-  near = @index.near(id.path)
-  prove every slot in @in_use() { @rival_fade(slot, id) is none or near.has(slot) }
-  prove every slot in near {
-    slot < @units.size and @in_use().has(slot) == not @is_vacant(slot)
-  }
-
-  for at, slot in near {
-    invariant length >= own
-    invariant length == own
-      or any rival in @in_use() { @rival_fade(rival, id)?.ends == @now + length }
-    invariant every seen in near[..at] {
-      if not @is_vacant(seen) and @rival_fade(seen, id) is some(fade) {
-        fade.is_out and fade.ends <= @now + length
-      }
-    }
-
-    other = @id_in(slot)
-    if other.path != id.path or other.kind == id.kind or @is_vacant(slot) { continue }
-    fade = @units[slot].fade
-    if not fade.is_out { return @fade_out }
-    length = max(length, fade.ends - @now)
-  }
-
-  length
 }
 
 fn Roster.seat(edit self, node: Node, slot: Slot, rise: Frames) {

@@ -31,31 +31,9 @@ internal spec fn Roster.has_other_kind(self, id: UnitId) -> Bool {
 internal spec fn Roster.fade_of(self, id: UnitId) -> Fade? { @units.get(try @slot_of(id))?.fade }
 
 // The fade in this slot, if its unit is of another kind at this one's path.
-spec fn Roster.rival_fade(self, slot: Slot, id: UnitId) -> Fade? {
+internal spec fn Roster.rival_fade(self, slot: Slot, id: UnitId) -> Fade? {
   other = try @indexed_ids.get(slot)
   if other.path == id.path and other.kind != id.kind { @units.get(slot)?.fade } else { none }
-}
-
-// Whether this is how long a unit should take to rise, if it starts or returns now.
-internal spec fn Roster.is_whole_rise(self, id: UnitId, own: Frames?, length: Int) -> Bool {
-  match own {
-    none => length == if @has_other_kind(id) { @fade_out } else { @fade_in }
-    some(wanted) => @is_own_rise(id, wanted, length)
-  }
-}
-
-// A swap takes `fade_out`. Any other rise is the shortest that's at least as long as the unit's own
-// length, and as what's left of each other kind's fade.
-spec fn Roster.is_own_rise(self, id: UnitId, own: Frames, length: Int) -> Bool {
-  if any slot in @in_use() { @rival_fade(slot, id) is some(fade) and not fade.is_out } {
-    length == @fade_out
-  } else {
-    length >= own
-      and (every slot in @in_use() {
-        if @rival_fade(slot, id) is some(fade) { fade.ends <= @now + length }
-      })
-      and (length == own or any slot in @in_use() { @rival_fade(slot, id)?.ends == @now + length })
-  }
 }
 
 // What `find` should answer, without an index.

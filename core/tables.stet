@@ -7,6 +7,7 @@ import ./loops { Loop, find_loop }
 import ./moves { Moves }
 import ./patches { Patch, Sound }
 import ./paths { UnitId, UnitPath }
+import ./rises { is_whole_rise }
 import ./room { NoRoom, find_shortage }
 import ./roster { Roster }
 import ./shares { Shares }
@@ -148,7 +149,7 @@ pub fn Table.apply(edit self, patch: Patch<S>, start: fn(S) -> State) fails NoRo
     every node in patch.nodes {
       if before.rise_left(node.id) is none {
         @rise_left(node.id) is some(length)
-          and before.roster.is_whole_rise(node.id, patch.fade_in_at(node.id.path), length)
+          and is_whole_rise(before.roster, node.id, patch.fade_in_at(node.id.path), length)
       }
     }
   }
