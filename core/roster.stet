@@ -93,7 +93,8 @@ internal fn Roster.advance(edit self, frames: Frames) {
   }
 }
 
-// Makes `nodes` the patch that's playing. Afterward, nodes[i] is in the slot ranking[i].
+// Makes `nodes` the patch that's playing. Afterward, nodes[i] is in the slot ranking[i]. Its
+// steps come below it, in the order that it takes them.
 internal fn Roster.admit(edit self, nodes: [Node], fade_ins: FadeIns) {
   spec before = old self
 
@@ -194,54 +195,13 @@ internal fn Roster.admit(edit self, nodes: [Node], fade_ins: FadeIns) {
   @adopt_ranking(new_size)
 }
 
-// Puts the slots that `next_ranking` lists in use, and indexes them.
-fn Roster.adopt_ranking(edit self, size: Size) {
-  spec order = (old @next_ranking)[..size]
-
-  proved require @has_each_slot_once() and size <= @ranking.size
-  proved require every slot in order {
-    slot < @units.size and @ranking[..size].has(slot) and not @units[slot].fade.has_died_away(@now)
-  }
-
-  proved require every slot in @ranking[size..] { @units[slot].fade.has_died_away(@now) }
-  proved require order.all_distinct(slot => @units[slot].node.id) and @fades_are_in_order(order)
-  claim @is_valid() and @size == size and @ranking[..size] == order
-
-  @ranking[..size].copy_from(@next_ranking[..size])
-  @size = size
-  @index.rebuild(@ranking[..@size], slot => @units[slot].node.id)
-  @indexed_ids = proof_only(@units.map(unit => unit.node.id))
-  @indexed_size = proof_only(@size)
-}
-
+// Every unit counts as vanished until `choose_slots` finds it in the patch.
 fn Roster.mark_vanished(edit self) {
   proved require @is_searchable()
   claim differ_only_in_fates(@units, old @units)
   claim every slot in @in_use() { @units[slot].fate is :vanished }
 
   for slot in @ranking[..@size] { @units[slot].fate = :vanished }
-}
-
-fn Roster.seat_all(edit self, nodes: [Node]) {
-  spec slots = (old @next_ranking)[..nodes.size]
-
-  proved require nodes.size <= @next_ranking.size and slots.all_distinct(slot => slot)
-  proved require @units.size < 1 << 32 and every slot in slots { slot < @units.size }
-  proved require nodes.size <= @rises.size
-  claim @units.size == old @units.size
-  claim every slot in 0..@units.size {
-    slots.has(Slot.wrap(slot)) or identical(@units[slot], (old @units)[slot])
-  }
-
-  claim every at, slot in slots {
-    is_seated((old @units)[slot], @units[slot], nodes[at], @now + @rises[at])
-  }
-
-  for at, node in nodes {
-    invariant every i in at..nodes.size { identical(@units[slots[i]], (old @units)[slots[i]]) }
-
-    @seat(node, @next_ranking[at], @rises[at])
-  }
 }
 
 // Ranks each node's own slot, or else a vacant one. Returns how many slots are then in use.
@@ -289,6 +249,29 @@ fn Roster.choose_rises(edit self, nodes: [Node], fade_ins: FadeIns) {
   for at, node in nodes {
     if not @units[@next_ranking[at]].fade.is_out { continue }
     @rises[at] = rise_length(self, node.id, fade_ins.get(node.id.path))
+  }
+}
+
+// Puts each newcomer in its slot, and starts the rises of the units that start or return.
+fn Roster.seat_all(edit self, nodes: [Node]) {
+  spec slots = (old @next_ranking)[..nodes.size]
+
+  proved require nodes.size <= @next_ranking.size and slots.all_distinct(slot => slot)
+  proved require @units.size < 1 << 32 and every slot in slots { slot < @units.size }
+  proved require nodes.size <= @rises.size
+  claim @units.size == old @units.size
+  claim every slot in 0..@units.size {
+    slots.has(Slot.wrap(slot)) or identical(@units[slot], (old @units)[slot])
+  }
+
+  claim every at, slot in slots {
+    is_seated((old @units)[slot], @units[slot], nodes[at], @now + @rises[at])
+  }
+
+  for at, node in nodes {
+    invariant every i in at..nodes.size { identical(@units[slots[i]], (old @units)[slots[i]]) }
+
+    @seat(node, @next_ranking[at], @rises[at])
   }
 }
 
@@ -343,4 +326,24 @@ fn Roster.fade_vanished(edit self, from_rank: Size) {
     @next_ranking[rank] = slot
     rank += 1
   }
+}
+
+// Puts the slots that `next_ranking` lists in use, and indexes them.
+fn Roster.adopt_ranking(edit self, size: Size) {
+  spec order = (old @next_ranking)[..size]
+
+  proved require @has_each_slot_once() and size <= @ranking.size
+  proved require every slot in order {
+    slot < @units.size and @ranking[..size].has(slot) and not @units[slot].fade.has_died_away(@now)
+  }
+
+  proved require every slot in @ranking[size..] { @units[slot].fade.has_died_away(@now) }
+  proved require order.all_distinct(slot => @units[slot].node.id) and @fades_are_in_order(order)
+  claim @is_valid() and @size == size and @ranking[..size] == order
+
+  @ranking[..size].copy_from(@next_ranking[..size])
+  @size = size
+  @index.rebuild(@ranking[..@size], slot => @units[slot].node.id)
+  @indexed_ids = proof_only(@units.map(unit => unit.node.id))
+  @indexed_size = proof_only(@size)
 }
