@@ -222,12 +222,12 @@ pub fn delete(edit units: Tapes, id: UnitId, patch: Patch<Tone>, later: [Step]) 
 
   // A deleted unit that isn't declared again lasts exactly its fade, whatever else happens.
   claim if succeeds {
-    (units.get(id) is not none) == (frames_in(later) < units.fade_length())
+    (units.get(id) is not none) == (frames_in(later) < units.fade_out_length())
   }
 
   units.apply(patch, _ => [])
   for at, step in later {
-    spec left = units.fade_length() - frames_in(later[..at])
+    spec left = units.fade_out_length() - frames_in(later[..at])
 
     invariant if left > 0 { units.frames_left(id) == left } else { not units.has(id) }
 

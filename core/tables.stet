@@ -36,7 +36,7 @@ pub type Table<S: Sound, State: Owned> {
 
   claim every pub method except [get] {
     @capacity() == (old self).capacity()
-      and @fade_length() == (old self).fade_length()
+      and @fade_out_length() == (old self).fade_out_length()
       and @fade_in_length() == (old self).fade_in_length()
   }
 
@@ -51,7 +51,7 @@ pub type Table<S: Sound, State: Owned> {
 // or fading at its path. Then it rises over `fade_out`, which is also how long a move takes.
 pub fn Table.new(capacity: Capacity, fade_in: Frames, fade_out: Frames) -> Table<S, State> {
   require fade_out > 0
-  claim result.capacity() == capacity and result.fade_length() == fade_out
+  claim result.capacity() == capacity and result.fade_out_length() == fade_out
   claim result.fade_in_length() == fade_in
   claim result.is_tree() and result.size() == 0 and every id: UnitId { not result.has(id) }
 
@@ -130,7 +130,7 @@ pub fn Table.apply(edit self, patch: Patch<S>, start: fn(S) -> State) fails NoRo
           == if patch.has(id) or not before.has(id) {
             none
           } else {
-            some(before.frames_left(id) else @fade_length())
+            some(before.frames_left(id) else @fade_out_length())
           }
     }
   }
@@ -166,7 +166,7 @@ pub fn Table.apply(edit self, patch: Patch<S>, start: fn(S) -> State) fails NoRo
     every id: UnitId {
       every place: UnitPath {
         every left: Frames {
-          has_just_moved = before.host_of(id) == place and left == @fade_length()
+          has_just_moved = before.host_of(id) == place and left == @fade_out_length()
           @is_leaving(id, place, left)
             == (@host_of(id) != place and (has_just_moved or before.is_leaving(id, place, left)))
         }
@@ -419,8 +419,11 @@ spec fn Table.fade_of(self, id: UnitId) -> Fade? { @roster.fade_of(id) }
 // Whether a unit of another kind is playing or fading at this one's path.
 pub spec fn Table.has_other_kind(self, id: UnitId) -> Bool { @roster.has_other_kind(id) }
 
-pub spec fn Table.fade_length(self) -> Int { @roster.fade_out }
 pub spec fn Table.fade_in_length(self) -> Int { @roster.fade_in }
+pub spec fn Table.fade_out_length(self) -> Int { @roster.fade_out }
+
+// The older name of `fade_out_length`, which users' claims may have.
+pub spec fn Table.fade_length(self) -> Int { @fade_out_length() }
 
 // Whether the last edit left no unit inside another by a global name, and none leaving a place.
 pub spec fn Table.is_tree(self) -> Bool { @moves.is_tree }
