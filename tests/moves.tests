@@ -1,21 +1,11 @@
 // What a performer hears when the unit named "bass" is moved by its global name.
 
-import legato {
-  Capacity, Frames, Loop, NoRoom, Patch, Sound, Table, UnitId, UnitPath, master_bus, root,
-}
-
+import legato { Capacity, Frames, Loop, NoRoom, Patch, UnitId, master_bus, root }
 import random
-
-type Kind = riff | drone | filter | echo
-
-Kind is Sound {
-  fn kind(self) -> Int { Int(self) }
+import ./helpers {
+  Kind, Units, alone, delete_all, expect_shares, has_gain, is_marked, is_near, mark, play, silence,
+  top,
 }
-
-// Here a unit's state is the number of units that were started before it.
-type Stage { units: Table<Kind, Int>, starts: Int = 0 }
-
-fn top(name: Str, kind: Kind) -> UnitId { UnitId { path: root.named(name), kind: Int(kind) } }
 
 const bass = top("bass", :riff)
 const child = UnitId { path: bass.path.at(0), kind: Int(Kind.drone) }
@@ -35,158 +25,130 @@ fn wrap(name: Str = "space", effect: Kind = :filter, source: Kind = :riff) -> Pa
   patch
 }
 
-// Returns the kinds that the edit started.
-fn Stage.apply(edit self, patch: Patch<Kind>) -> List<Kind> {
-  var started = List<Kind>()
-  @units.apply(patch, kind => {
-    started.push(kind)
-    @starts + started.size - 1
-  })
-
-  @starts += started.size
-  started
-}
-
-// Applies the patch, and then lets time pass.
-fn Stage.play(edit self, patch: Patch<Kind>, frames: Frames) {
-  _ = @apply(patch)
-  @units.advance(frames)
-}
-
-fn full_bass(capacity: Capacity = 8) -> Stage {
-  var stage = Stage { units: Table.new(capacity, fade_in: 480, fade_out: 4800) }
-  stage.play(bare(), 480)
-  stage
-}
-
-fn Stage.has_gain(self, id: UnitId, gain: F32) -> Bool {
-  @units.voice(id) is some(voice) and (voice.gain(0) - gain).abs() < 1e-6
-}
-
-// The unit should have these shares, in this order, and no others.
-fn Stage.expect_shares(self, id: UnitId, expected: [(UnitPath, F32)]) {
-  shares = (@units.shares(id) else panic("the unit should be in the table")).list()
-  expect shares.map(share => share.place) == expected.map(((place, _)) => place)
-  for at, share in shares { expect (share.level(0) - expected[at].1).abs() < 1e-6 }
+// The bass and its child are at full gain, and are marked.
+fn full_bass(capacity: Capacity = 8) -> Units {
+  var units = silence(capacity)
+  play(edit units, bare(), 480)
+  mark(edit units)
+  units
 }
 
 test "a wrap starts only the filter, and hands the bass over to it in one fade" {
-  var stage = full_bass()
-  expect stage.apply(wrap()) == [:filter] and stage.units.size() == 3
-  expect stage.units.get(bass) == 0 and stage.has_gain(bass, 1.0)
-  expect stage.units.get(child) == 1 and stage.has_gain(child, 1.0)
-  stage.expect_shares(bass, [(space.path, 0.0), (root, 1.0)])
-  stage.expect_shares(child, [(bass.path, 1.0)])
+  var units = full_bass()
+  expect play(edit units, wrap()) == [:filter] and units.size() == 3
+  expect is_marked(units, bass) and has_gain(units, bass, 1.0)
+  expect is_marked(units, child) and has_gain(units, child, 1.0)
+  expect_shares(units, bass, [(space.path, 0.0), (root, 1.0)])
+  expect_shares(units, child, [(bass.path, 1.0)])
 
-  stage.units.advance(480)
-  stage.expect_shares(bass, [(space.path, 0.1), (root, 0.9)])
+  units.advance(480)
+  expect_shares(units, bass, [(space.path, 0.1), (root, 0.9)])
 
-  stage.units.advance(720)
-  if each(false, true) { expect stage.apply(wrap()) == [] }
-  stage.units.advance(1200)
-  stage.expect_shares(bass, [(space.path, 0.5), (root, 0.5)])
+  units.advance(720)
+  if each(false, true) { expect play(edit units, wrap()) == [] }
+  units.advance(1200)
+  expect_shares(units, bass, [(space.path, 0.5), (root, 0.5)])
 
-  stage.units.advance(2400)
-  stage.expect_shares(bass, [(space.path, 1.0)])
-  expect stage.units.get(bass) == 0 and stage.has_gain(bass, 1.0)
-  expect stage.units.get(child) == 1 and stage.has_gain(child, 1.0)
+  units.advance(2400)
+  expect_shares(units, bass, [(space.path, 1.0)])
+  expect is_marked(units, bass) and has_gain(units, bass, 1.0)
+  expect is_marked(units, child) and has_gain(units, child, 1.0)
 }
 
 test "a move that's undone turns both shares around" {
-  var stage = full_bass(capacity: 4)
-  stage.play(wrap(), 1200)
-  expect stage.apply(bare()) == []
-  stage.expect_shares(bass, [(root, 0.75), (space.path, 0.25)])
+  var units = full_bass(capacity: 4)
+  play(edit units, wrap(), 1200)
+  expect play(edit units, bare()) == []
+  expect_shares(units, bass, [(root, 0.75), (space.path, 0.25)])
 
-  stage.units.advance(2400)
-  stage.expect_shares(bass, [(root, 0.875), (space.path, 0.125)])
+  units.advance(2400)
+  expect_shares(units, bass, [(root, 0.875), (space.path, 0.125)])
 
-  stage.units.advance(2400)
-  stage.expect_shares(bass, [(root, 1.0)])
+  units.advance(2400)
+  expect_shares(units, bass, [(root, 1.0)])
 
   var two_more = bare()
   for _ in 0..2 { _ = two_more.add(:drone) }
-  expect stage.units.size() == 2 and stage.apply(two_more).size == 2
-  stage.expect_shares(bass, [(root, 1.0)])
+  expect units.size() == 2 and play(edit units, two_more).size == 2
+  expect_shares(units, bass, [(root, 1.0)])
 }
 
 test "a second move leaves the first one's departure alone" {
-  var stage = full_bass()
-  stage.play(wrap(), 480)
-  stage.play(wrap("hall", :echo), 480)
-  stage.expect_shares(bass, [(hall.path, 0.1), (space.path, 0.09), (root, 0.8)])
+  var units = full_bass()
+  play(edit units, wrap(), 480)
+  play(edit units, wrap("hall", :echo), 480)
+  expect_shares(units, bass, [(hall.path, 0.1), (space.path, 0.09), (root, 0.8)])
 }
 
 test "deleting a unit doesn't disturb its shares" {
-  var stage = full_bass(), empty_filter = Patch<Kind>.new()
-  _ = empty_filter.add(:filter, name: "space")
-  stage.play(wrap(), 2400)
-  stage.play(empty_filter, 1200)
-  expect stage.has_gain(bass, 0.75)
-  stage.expect_shares(bass, [(space.path, 0.75), (root, 0.25)])
+  var units = full_bass()
+  play(edit units, wrap(), 2400)
+  play(edit units, alone("space", :filter), 1200)
+  expect has_gain(units, bass, 0.75)
+  expect_shares(units, bass, [(space.path, 0.75), (root, 0.25)])
 }
 
 test "a fading unit that returns in another place moves there" {
-  var stage = full_bass()
-  stage.play(wrap(), 4800)
-  stage.play(Patch.new(), 2400)
-  expect stage.apply(bare()) == []
+  var units = full_bass()
+  play(edit units, wrap(), 4800)
+  delete_all(edit units, 2400)
+  expect play(edit units, bare()) == []
 
-  stage.units.advance(240)
-  expect stage.has_gain(bass, 0.75)
-  stage.expect_shares(bass, [(root, 0.05), (space.path, 0.95)])
+  units.advance(240)
+  expect has_gain(units, bass, 0.75)
+  expect_shares(units, bass, [(root, 0.05), (space.path, 0.95)])
 
-  stage.units.advance(2160)
-  expect stage.units.get(space) is none
-  stage.expect_shares(bass, [(root, 0.5), (space.path, 0.5)])
+  units.advance(2160)
+  expect units.get(space) is none
+  expect_shares(units, bass, [(root, 0.5), (space.path, 0.5)])
 
-  stage.units.advance(2400)
-  stage.expect_shares(bass, [(root, 1.0)])
+  units.advance(2400)
+  expect_shares(units, bass, [(root, 1.0)])
 }
 
 test "changing kind and place at once is a swap, and the old unit fades where it was" {
-  var stage = full_bass()
+  var units = full_bass()
   new_bass = top("bass", :drone)
-  expect stage.apply(wrap(source: :drone)) == [:filter, :drone] and stage.units.get(child) == 1
+  expect play(edit units, wrap(source: :drone)) == [:filter, :drone] and is_marked(units, child)
 
-  stage.units.advance(2400)
-  expect stage.has_gain(bass, 0.5) and stage.has_gain(new_bass, 0.5)
-  stage.expect_shares(bass, [(root, 1.0)])
-  stage.expect_shares(new_bass, [(space.path, 1.0)])
+  units.advance(2400)
+  expect has_gain(units, bass, 0.5) and has_gain(units, new_bass, 0.5)
+  expect_shares(units, bass, [(root, 1.0)])
+  expect_shares(units, new_bass, [(space.path, 1.0)])
 }
 
 test "a newcomer has none of the shares of the unit whose slot it takes" {
-  var stage = full_bass(capacity: 4)
-  stage.play(wrap(), 0)
-  stage.play(Patch.new(), 4800)
-  expect stage.units.shares(bass) is none
-  stage.play(wrap("hall", :echo), 0)
-  stage.expect_shares(bass, [(hall.path, 1.0)])
-  stage.expect_shares(hall, [(root, 1.0)])
-  stage.expect_shares(child, [(bass.path, 1.0)])
+  var units = full_bass(capacity: 4)
+  play(edit units, wrap())
+  delete_all(edit units, 4800)
+  expect units.shares(bass) is none
+  play(edit units, wrap("hall", :echo))
+  expect_shares(units, bass, [(hall.path, 1.0)])
+  expect_shares(units, hall, [(root, 1.0)])
+  expect_shares(units, child, [(bass.path, 1.0)])
 }
 
 test "a place that's being left needs a slot, and waiting won't make one" {
-  var stage = full_bass(capacity: 3)
-  expect stage.apply(wrap()) fails NoRoom { needed: 4, capacity: 3, fits_after_fades: false }
-  stage.expect_shares(bass, [(root, 1.0)])
+  var units = full_bass(capacity: 3)
+  expect play(edit units, wrap()) fails NoRoom { needed: 4, capacity: 3, fits_after_fades: false }
+  expect_shares(units, bass, [(root, 1.0)])
 }
 
 test "a departure gives its slot back when it ends" {
-  var stage = full_bass(capacity: 4), with_hat = wrap()
+  var units = full_bass(capacity: 4), with_hat = wrap()
   _ = with_hat.add(:drone, name: "hat")
-  stage.play(wrap(), 4799)
-  expect stage.apply(with_hat) fails NoRoom { needed: 5, capacity: 4, fits_after_fades: true }
-  stage.units.advance(1)
-  expect stage.apply(with_hat) == [:drone]
+  play(edit units, wrap(), 4799)
+  expect play(edit units, with_hat) fails NoRoom { needed: 5, capacity: 4, fits_after_fades: true }
+  units.advance(1)
+  expect play(edit units, with_hat) == [:drone]
 }
 
 test "a fading unit that can't move for lack of a slot could start afresh after a wait" {
-  var stage = full_bass(capacity: 3)
-  stage.play(Patch.new(), 4799)
-  expect stage.apply(wrap()) fails NoRoom { needed: 4, capacity: 3, fits_after_fades: true }
-  stage.units.advance(1)
-  expect stage.apply(wrap()).size == 3
+  var units = full_bass(capacity: 3)
+  delete_all(edit units, 4799)
+  expect play(edit units, wrap()) fails NoRoom { needed: 4, capacity: 3, fits_after_fades: true }
+  units.advance(1)
+  expect play(edit units, wrap()).size == 3
 }
 
 // Each unit is inside the one before it, by a global name.
@@ -196,46 +158,46 @@ fn chain(units: [(Str, Kind)]) -> Patch<Kind> {
   patch
 }
 
-fn filter_in_echo(capacity: Capacity = 8) -> Stage {
-  var stage = Stage { units: Table.new(capacity, fade_in: 480, fade_out: 4800) }
-  stage.play(chain([("echo", :echo), ("filter", :filter)]), 480)
-  stage
+fn filter_in_echo(capacity: Capacity = 8) -> Units {
+  var units = silence(capacity)
+  play(edit units, chain([("echo", :echo), ("filter", :filter)]), 480)
+  units
 }
 
 fn echo_in_filter() -> Patch<Kind> { chain([("filter", :filter), ("echo", :echo)]) }
 
 test "two units can only trade places once neither feeds the other" {
-  var stage = filter_in_echo(), side_by_side = chain([("filter", :filter)])
+  var units = filter_in_echo(), side_by_side = chain([("filter", :filter)])
   _ = side_by_side.add(:echo, name: "echo")
   (echo, filter) = (top("echo", :echo), top("filter", :filter))
-  expect stage.apply(echo_in_filter()) fails Loop { unit: echo, position: 1 }
-  stage.expect_shares(filter, [(echo.path, 1.0)])
-  stage.expect_shares(echo, [(root, 1.0)])
+  expect play(edit units, echo_in_filter()) fails Loop { unit: echo, position: 1 }
+  expect_shares(units, filter, [(echo.path, 1.0)])
+  expect_shares(units, echo, [(root, 1.0)])
 
-  stage.play(side_by_side, 4799)
-  expect stage.apply(echo_in_filter()) fails Loop { unit: echo, position: 1 }
-  stage.units.advance(1)
-  expect stage.apply(echo_in_filter()) == []
+  play(edit units, side_by_side, 4799)
+  expect play(edit units, echo_in_filter()) fails Loop { unit: echo, position: 1 }
+  units.advance(1)
+  expect play(edit units, echo_in_filter()) == []
 }
 
-test "or at once, if one of them starts afresh under an ordinary name" {
-  var stage = filter_in_echo(), patch = Patch<Kind>.new()
+test "two units can trade places at once if one of them starts afresh under an ordinary name" {
+  var units = filter_in_echo(), patch = Patch<Kind>.new()
   _ = patch.add(:echo, name: "echo", inside: patch.add(:filter, name: "filter"))
-  expect stage.apply(patch) == [:echo]
+  expect play(edit units, patch) == [:echo]
 }
 
 test "a fading unit counts toward a loop" {
-  var stage = filter_in_echo()
+  var units = filter_in_echo()
   others = chain([("filter", :riff), ("echo", :drone)])
-  stage.play(Patch.new(), 4799)
-  expect stage.apply(others) fails Loop { unit: top("echo", :drone), position: 1 }
-  stage.units.advance(1)
-  expect stage.apply(others) == [:riff, :drone]
+  delete_all(edit units, 4799)
+  expect play(edit units, others) fails Loop { unit: top("echo", :drone), position: 1 }
+  units.advance(1)
+  expect play(edit units, others) == [:riff, :drone]
 }
 
 test "an edit that's a loop and doesn't fit is refused for room" {
-  var stage = filter_in_echo(capacity: 3)
-  expect stage.apply(echo_in_filter()) fails NoRoom { needed: 4, .. }
+  var units = filter_in_echo(capacity: 3)
+  expect play(edit units, echo_in_filter()) fails NoRoom { needed: 4, .. }
 }
 
 expect "{Loop { unit: bass, position: 1 }}"
@@ -243,9 +205,9 @@ expect "{Loop { unit: bass, position: 1 }}"
 
 // Plays one frame, in which only the child makes a sound, of 1, and the gains are left out. Returns
 // what each unit heard, and what reached the top.
-fn Stage.listen(edit self) -> (Map<UnitId, F32>, F32) {
-  var buses = List.filled(@units.bus_count(), F32(0)), heard = Map<UnitId, F32>()
-  @units.each_with_shares((voice, shares, _, _) => {
+fn listen(edit units: Units) -> (Map<UnitId, F32>, F32) {
+  var buses = List.filled(units.bus_count(), F32(0)), heard = Map<UnitId, F32>()
+  units.each_with_shares((voice, shares, _, _) => {
     heard[voice.id] = buses[voice.input]
     sample = if voice.id == child { 1.0 } else { buses[voice.input] }
     for share in shares { buses[share.output] += sample * share.level(0) }
@@ -254,37 +216,35 @@ fn Stage.listen(edit self) -> (Map<UnitId, F32>, F32) {
   (heard, buses[master_bus])
 }
 
-fn is_near(a: F32, b: F32) -> Bool { (a - b).abs() < 1e-6 }
-
 test "a filter hears its share of a unit that's moving in or out" {
-  var stage = full_bass()
-  stage.play(wrap(), 1200)
-  (heard, mix) = stage.listen()
+  var units = full_bass()
+  play(edit units, wrap(), 1200)
+  (heard, mix) = listen(edit units)
   expect is_near(heard[space], 0.25) and is_near(mix, 1.0)
 
-  stage.play(bare(), 2400)
-  (heard_later, mix_later) = stage.listen()
+  play(edit units, bare(), 2400)
+  (heard_later, mix_later) = listen(edit units)
   expect is_near(heard_later[space], 0.125) and is_near(mix_later, 1.0)
 }
 
 test "a share is lost where nothing plays, until something starts there" {
-  var stage = full_bass(capacity: 4), with_echo = bare()
+  var units = full_bass(capacity: 4), with_echo = bare()
   _ = with_echo.add(:echo, name: "space")
-  stage.play(wrap(), 4800)
-  stage.play(Patch.new(), 2400)
-  stage.play(bare(), 2400)
-  if each(false, true) { stage.play(bare(), 0) }
-  expect is_near(stage.listen().1, 0.5)
+  play(edit units, wrap(), 4800)
+  delete_all(edit units, 2400)
+  play(edit units, bare(), 2400)
+  if each(false, true) { play(edit units, bare()) }
+  expect is_near(listen(edit units).1, 0.5)
 
-  stage.play(with_echo, 0)
-  (heard, mix) = stage.listen()
+  play(edit units, with_echo)
+  (heard, mix) = listen(edit units)
   expect is_near(heard[top("space", :echo)], 0.5) and is_near(mix, 1.0)
 }
 
 test "after a change of kind and place, both units hear the child" {
-  var stage = full_bass()
-  stage.play(wrap(source: :drone), 2400)
-  (heard, mix) = stage.listen()
+  var units = full_bass()
+  play(edit units, wrap(source: :drone), 2400)
+  (heard, mix) = listen(edit units)
   expect heard[bass] == 1.0 and heard[top("bass", :drone)] == 1.0
   expect heard[space] == 1.0 and mix == 2.0
 }
@@ -303,8 +263,8 @@ fn bass_in(place: Place?) -> Patch<Kind> {
 }
 
 // The bass's share of each place, at this frame of the coming block.
-fn Stage.levels(self, frame: Frames) -> List<F64>? {
-  shares = (try @units.shares(bass)).list()
+fn levels_of(units: Units, frame: Frames) -> List<F64>? {
+  shares = (try units.shares(bass)).list()
   Place.all.map(place => {
     path = if place is :top { root } else { root.named(place.name) }
     shares.sum(share => if share.place == path { F64(share.level(frame)) } else { 0.0 })
@@ -316,22 +276,22 @@ fn is_within(a: [F64], b: [F64], step: F64) -> Bool {
 }
 
 fn expect_smooth_moves(length: Frames, edits: [Edit]) {
-  var stage = Stage { units: Table.new(capacity: 8, fade_in: 0, fade_out: length) }
+  var units = silence(capacity: 8, fade_in: 0, fade_out: length)
   for Edit { place, wait } in edits {
-    before = stage.levels(0)
-    _ = stage.apply(bass_in(place))
-    after = stage.levels(0) else continue
+    before = levels_of(units, 0)
+    play(edit units, bass_in(place))
+    after = levels_of(units, 0) else continue
     expect is_within(before else after, after, 0.0)
     for part in 0..16 {
       frame = length * part / 16
-      levels = stage.levels(frame) else panic("the bass is still there")
+      levels = levels_of(units, frame) else panic("the bass is still there")
       expect levels.all(level => level >= 0.0) and levels.sum() < 1.00001
-      expect is_within(levels, stage.levels(frame + 1) else levels, 1.0 / F64(length))
+      expect is_within(levels, levels_of(units, frame + 1) else levels, 1.0 / F64(length))
     }
 
-    due = stage.levels(wait) else panic("the bass is still there")
-    stage.units.advance(wait)
-    expect is_within(due, stage.levels(0) else due, 0.0)
+    due = levels_of(units, wait) else panic("the bass is still there")
+    units.advance(wait)
+    expect is_within(due, levels_of(units, 0) else due, 0.0)
   }
 }
 
@@ -340,7 +300,7 @@ test "shares never jump, or add up to more than 1" (length: Frames, edits: List<
 }
 
 // Generated waits seldom fall inside a fade many times in a row.
-test "nor do they through a long run of quick moves, deletions and undos" {
+test "shares stay smooth and within 1 through a long run of quick moves, deletions and undos" {
   length = each(1, 7, 4800, 0xffff_ffff)
   var rng = random.new(1)
   waits = each(2, length / 8 + 1, length + 1)
@@ -354,15 +314,15 @@ test "a move's shares add up to 1, however often it's undone and redone" (
   waits: List<Frames>,
 ) {
   length = max(fade_out, 1)
-  var stage = Stage { units: Table.new(capacity: 4, fade_in: 0, fade_out: length) }
-  _ = stage.apply(bare())
+  var units = silence(capacity: 4, fade_in: 0, fade_out: length)
+  play(edit units, bare())
   for number, wait in waits {
-    _ = stage.apply(if number % 2 == 0 { wrap() } else { bare() })
+    play(edit units, if number % 2 == 0 { wrap() } else { bare() })
     for part in 0..=16 {
-      expect stage.levels(length * part / 16) is some(levels)
+      expect levels_of(units, length * part / 16) is some(levels)
         and (levels.sum() - 1.0).abs() < 0.00001
     }
 
-    stage.units.advance(wait % (length + 1))
+    units.advance(wait % (length + 1))
   }
 }

@@ -1,109 +1,79 @@
 // What a performer hears when the unit named "space" is swapped for one of another kind.
 
-import legato { Frames, Patch, Sound, Table, UnitId, root }
+import legato { Frames, Patch, UnitId }
 import random
+import ./helpers { Kind, Units, alone, delete_all, has_gain, is_marked, mark, play, silence, top }
 
-type Kind = filter | echo | reverb | drone
-
-Kind is Sound {
-  fn kind(self) -> Int { Int(self) }
-}
-
-// Here a unit's state is a number that's 0 at its start.
-type Units = Table<Kind, Int>
-
-fn space(kind: Kind) -> UnitId { UnitId { path: root.named("space"), kind: Int(kind) } }
-
-fn put(edit units: Units, kind: Kind, own_fade_in: Frames? = none) {
-  var patch = Patch<Kind>.new()
-  _ = patch.add(kind, name: "space", fade_in: own_fade_in)
-  units.apply(patch, _ => 0)
-}
-
-fn delete(edit units: Units) { units.apply(Patch.new(), _ => 0) }
+fn space(kind: Kind) -> UnitId { top("space", kind) }
 
 fn full_filter(fade_in: Frames = 480, fade_out: Frames = 4800) -> Units {
-  var units = Units.new(capacity: 8, fade_in, fade_out)
-  put(edit units, :filter)
-  units.advance(fade_in)
+  var units = silence(8, fade_in, fade_out)
+  play(edit units, alone("space", :filter), fade_in)
   units
-}
-
-fn is_at(units: Units, id: UnitId, gain: F32) -> Bool {
-  units.voice(id) is some(voice) and (voice.gain(0) - gain).abs() < 1e-6
 }
 
 test "a replacement rises over fade_out, and a newcomer inside it over fade_in" {
   (fade_in, drone_at_480) = each((480, 1.0), (0, 1.0), (9600, 0.05))
   var units = full_filter(fade_in), patch = Patch<Kind>.new()
   drone = patch.add(:drone, inside: patch.add(:echo, name: "space"))
-  units.apply(patch, _ => 0)
-  expect is_at(units, space(:filter), 1.0) and is_at(units, space(:echo), 0.0)
+  play(edit units, patch)
+  expect has_gain(units, space(:filter), 1.0) and has_gain(units, space(:echo), 0.0)
 
   units.advance(480)
-  expect is_at(units, space(:filter), 0.9) and is_at(units, space(:echo), 0.1)
-  expect is_at(units, drone, F32(drone_at_480))
+  expect has_gain(units, space(:filter), 0.9) and has_gain(units, space(:echo), 0.1)
+  expect has_gain(units, drone, F32(drone_at_480))
 
   units.advance(720)
-  if each(false, true) { units.apply(patch, _ => 0) }
+  if each(false, true) { play(edit units, patch) }
   units.advance(1200)
-  expect is_at(units, space(:filter), 0.5) and is_at(units, space(:echo), 0.5)
+  expect has_gain(units, space(:filter), 0.5) and has_gain(units, space(:echo), 0.5)
 
   units.advance(2400)
-  expect units.get(space(:filter)) is none and is_at(units, space(:echo), 1.0)
+  expect units.get(space(:filter)) is none and has_gain(units, space(:echo), 1.0)
 }
 
 test "a swap that's undone turns both fades around, and the old unit keeps its state" {
   var units = full_filter()
-  units.each((_, _, edit state) => state = 7)
-  put(edit units, :echo)
-  units.advance(1200)
-  put(edit units, :filter)
-  expect units.get(space(:filter)) == 7
-  expect is_at(units, space(:filter), 0.75) and is_at(units, space(:echo), 0.25)
+  mark(edit units)
+  play(edit units, alone("space", :echo), 1200)
+  play(edit units, alone("space", :filter))
+  expect is_marked(units, space(:filter))
+  expect has_gain(units, space(:filter), 0.75) and has_gain(units, space(:echo), 0.25)
 
   units.advance(2400)
-  expect is_at(units, space(:filter), 0.875) and is_at(units, space(:echo), 0.125)
+  expect has_gain(units, space(:filter), 0.875) and has_gain(units, space(:echo), 0.125)
 
   units.advance(2400)
-  expect is_at(units, space(:filter), 1.0) and units.get(space(:echo)) is none
+  expect has_gain(units, space(:filter), 1.0) and units.get(space(:echo)) is none
 }
 
 test "a second swap leaves the first one's fade out alone" {
   var units = full_filter()
-  put(edit units, :echo)
-  units.advance(480)
-  put(edit units, :reverb)
-  units.advance(480)
-  expect is_at(units, space(:filter), 0.8) and is_at(units, space(:echo), 0.09)
-  expect is_at(units, space(:reverb), 0.1)
+  play(edit units, alone("space", :echo), 480)
+  play(edit units, alone("space", :riff), 480)
+  expect has_gain(units, space(:filter), 0.8) and has_gain(units, space(:echo), 0.09)
+  expect has_gain(units, space(:riff), 0.1)
 }
 
 test "a newcomer rises over fade_out where another kind is still fading" {
   var units = full_filter()
-  delete(edit units)
-  units.advance(2400)
-  put(edit units, :echo)
-  units.advance(2400)
-  expect units.get(space(:filter)) is none and is_at(units, space(:echo), 0.5)
+  delete_all(edit units, 2400)
+  play(edit units, alone("space", :echo), 2400)
+  expect units.get(space(:filter)) is none and has_gain(units, space(:echo), 0.5)
 }
 
 test "a newcomer rises over fade_in once the other kind's fade has ended" {
   var units = full_filter()
-  delete(edit units)
-  units.advance(4800)
-  put(edit units, :echo)
-  units.advance(480)
-  expect is_at(units, space(:echo), 1.0)
+  delete_all(edit units, 4800)
+  play(edit units, alone("space", :echo), 480)
+  expect has_gain(units, space(:echo), 1.0)
 }
 
 test "a unit that returns to an empty path rises over fade_in" {
   var units = full_filter()
-  delete(edit units)
-  units.advance(2400)
-  put(edit units, :filter)
-  units.advance(240)
-  expect is_at(units, space(:filter), 0.75)
+  delete_all(edit units, 2400)
+  play(edit units, alone("space", :filter), 240)
+  expect has_gain(units, space(:filter), 0.75)
 }
 
 // The gains of all the units at the path, added up, at this frame of the coming block.
@@ -117,7 +87,11 @@ data Edit { kind: Kind?, wait: Frames, own_fade_in: Frames? = none }
 fn expect_no_swell(fade_in: Frames, fade_out: Frames, edits: [Edit]) {
   var units = full_filter(fade_in, fade_out)
   for Edit { kind, wait, own_fade_in } in edits {
-    if kind is some(next) { put(edit units, next, own_fade_in) } else { delete(edit units) }
+    if kind is some(next) {
+      play(edit units, alone("space", next, own_fade_in))
+    } else {
+      delete_all(edit units)
+    }
 
     // The total bends only where a fade ends, but sixteenths look between those frames too.
     for part in 0..=16 {
@@ -139,7 +113,7 @@ test "the gains at a path never add up to more than 1" (
 }
 
 // Generated waits seldom fall inside a fade many times in a row.
-test "nor do they through a long run of quick swaps, deletions and undos" {
+test "the gains at a path stay within 1 through a long run of quick swaps, deletions and undos" {
   (fade_in, fade_out) = each((480, 4800), (4800, 480), (0, 4800), (0, 1), (7, 0xffff_ffff))
   var rng = random.new(1)
   waits = each(2, fade_out / 8 + 1, fade_out + 1)
@@ -148,7 +122,7 @@ test "nor do they through a long run of quick swaps, deletions and undos" {
   expect_no_swell(fade_in, fade_out, edits)
 }
 
-test "nor when the units have fade-ins of their own" {
+test "the gains at a path stay within 1 when the units have fade-ins of their own" {
   var rng = random.new(1)
   (waits, lengths) = (each(2, 600, 4801), each(1, 4800, 96_000))
   edits = List.filled_by(500, _ => Edit {
@@ -168,7 +142,7 @@ test "a swap from full gain stays level, however often it's undone and redone" (
   length = max(fade_out, 1)
   var units = full_filter(fade_in, length)
   for number, (own_fade_in, wait) in turns {
-    put(edit units, if number % 2 == 0 { :echo } else { :filter }, own_fade_in)
+    play(edit units, alone("space", if number % 2 == 0 { :echo } else { :filter }, own_fade_in))
     for part in 0..=16 {
       expect (total_gain(units, length * part / 16) - 1.0).abs() < 0.00001
     }
