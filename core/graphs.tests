@@ -37,13 +37,16 @@ test "a search finds a real loop, or else every level" (links: List<(Few, Few)>)
 }
 
 // Most generated graphs have a loop. These have none, whichever way their links all point.
-test "it finds the levels of a graph that has no loop" (links: List<(Few, Few)>, is_up: Bool) {
+test "a search finds the levels of a graph that has no loop" (
+  links: List<(Few, Few)>,
+  is_up: Bool,
+) {
   one_way = links.filter(((from, to)) => from != to and (from < to) == is_up)
   expect graph_of(one_way).search() is none
   expect_right_answer(one_way)
 }
 
-test "it finds a loop through every point, and one that a long way leads to" {
+test "a search finds a loop through every point, and one that a long way leads to" {
   chain = List.filled_by(point_count - 1, point => (Few(point), Few(point + 1)))
   expect_right_answer(chain + [(Few(point_count - 1), Few(each(0..point_count)))])
 }

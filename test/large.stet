@@ -1,14 +1,9 @@
 // Runs patches that are far wider and deeper than a performer's through a table that they fill.
 
-import legato { Frames, NoRoom, Patch, Sound, Table, UnitId, master_bus }
+import legato { Frames, NoRoom, Patch, Table, UnitId, master_bus }
+import ./tallies { Tally, confirm }
 
 const size = 200_000
-
-data Tally { kind: Int }
-
-Tally is Sound {
-  fn kind(self) -> Int { @kind }
-}
 
 type Shape = wide | deep
 
@@ -33,10 +28,6 @@ fn play_block(edit units: Table<Tally, Int>) -> Int {
 
   units.advance(128)
   buses[master_bus]
-}
-
-fn confirm(holds: Bool, rule: Str) {
-  if not holds { panic("it isn't true that {rule}") }
 }
 
 fn is_refused(edit units: Table<Tally, Int>, patch: Patch<Tally>) -> Bool {

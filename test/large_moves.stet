@@ -1,14 +1,9 @@
 // Moves far more units at once than a performer would, in tables that the moves fill.
 
-import legato { Loop, Patch, Sound, Table, UnitId, master_bus }
+import legato { Loop, Patch, Table, UnitId, master_bus }
+import ./tallies { Tally, confirm }
 
 const size = 200_000
-
-data Tally {}
-
-Tally is Sound {
-  fn kind(self) -> Int { 0 }
-}
 
 type Shape = side_by_side | chain | reversed_chain
 
@@ -36,10 +31,6 @@ fn play_block(edit units: Table<Tally, Int>) -> F64 {
 
   units.advance(128)
   buses[master_bus].round()
-}
-
-fn confirm(holds: Bool, rule: Str) {
-  if not holds { panic("it isn't true that {rule}") }
 }
 
 fn is_loop(edit units: Table<Tally, Int>, patch: Patch<Tally>) -> Bool {

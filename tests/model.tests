@@ -374,17 +374,17 @@ fn random_set(seed: u8, length: Int) -> List<Step> {
 }
 
 // Generated lists are short, and seldom reuse a slot many times.
-test "they agree through a long set in a crowded table" {
+test "the plain version agrees through a long set in a crowded table" {
   capacity: u8 = each(1, 3, 6, 10, 16, 40)
   expect perform(capacity, Fades { fade_in: 3, fade_out: 5 }, random_set(capacity, 600)) == 0
 }
 
-test "they agree whether fades are instant, equal, or longer one way than the other" {
+test "the plain version agrees whether fades are instant, equal, or longer one way than the other" {
   fades = Fades { fade_in: each(0, 1, 4, 11), fade_out: each(1, 2, 4, 11) }
   perform(16, fades, random_set(u8(16 * fades.fade_in + fades.fade_out), 150))
 }
 
-test "they agree at each frame of fades and blocks as long as real ones" {
+test "the plain version agrees at each frame of fades and blocks as long as real ones" {
   (fade_in, fade_out) = each((480, 4800), (4800, 480))
   perform(40, Fades { fade_in: u16(fade_in), fade_out: u16(fade_out) }, random_set(1, 100), 128)
 }
@@ -401,18 +401,18 @@ fn random_moves(seed: u8, length: Int) -> List<Step> {
   steps
 }
 
-test "they agree through a long set of moves, in a crowded table or a roomy one" {
+test "the plain version agrees through a long set of moves, in a crowded table or a roomy one" {
   capacity: u8 = each(3, 6, 10, 16, 24, 60)
   loops = perform(capacity, Fades { fade_in: 3, fade_out: 5 }, random_moves(capacity, 600))
   expect capacity < 16 or loops > 0
 }
 
-test "they agree on moves whether fades are instant, equal, or longer one way than the other" {
+test "the plain version agrees on moves whether fades are instant, equal or unequal" {
   fades = Fades { fade_in: each(0, 4, 11), fade_out: each(1, 4, 11) }
   perform(30, fades, random_moves(u8(16 * fades.fade_in + fades.fade_out), 150))
 }
 
-test "they agree at each frame of moves as long as real ones" {
+test "the plain version agrees at each frame of moves as long as real ones" {
   perform(60, Fades { fade_in: 480, fade_out: 4800 }, random_moves(1, 100), 128)
 }
 
@@ -430,12 +430,12 @@ fn random_fade_ins(seed: u8, length: Int, limit: Int) -> List<Step> {
   steps
 }
 
-test "they agree when units have their own fade-ins, shorter or longer than the table's fades" {
+test "the plain version agrees on own fade-ins that are shorter or longer than the table's fades" {
   fades = Fades { fade_in: each(0, 4), fade_out: each(1, 5, 11) }
   capacity: u8 = each(10, 40)
   perform(capacity, fades, random_fade_ins(u8(capacity + fades.fade_out), 200, limit: 16))
 }
 
-test "they agree at each frame of own fade-ins as long as real ones" {
+test "the plain version agrees at each frame of own fade-ins as long as real ones" {
   perform(60, Fades { fade_in: 480, fade_out: 4800 }, random_fade_ins(1, 100, limit: 9600), 128)
 }
