@@ -1,9 +1,12 @@
-// Laws about the package's calls. Generic code is proved for the types that it's used with, so
-// these use a state that owns memory, as an echo does.
+// What can't be claimed on one of the package's calls: claims that need a particular type or a
+// caller, and then laws that span several calls.
+//
+// Generic code is only proved for the types and closures that it's used with. So these functions
+// also get each call's own claims proved for a state that owns memory, as an echo's does.
 
 import ./core/fades
 import ./core/roster
-import ./legato { Capacity, Frames, NoRoom, Occupant, Patch, Sound, Table, UnitId }
+import ./legato { Capacity, Frames, NoRoom, Patch, Shares, Sound, Table, UnitId, Voice }
 
 pub data Tone { kind: Int, hz: Int }
 
@@ -13,18 +16,9 @@ pub Tone is Sound {
 
 pub type Tapes = Table<Tone, List<Int>>
 
-pub fn declare(
-  edit patch: Patch<Tone>,
-  tone: Tone,
-  name: Str?,
-  inside: UnitId?,
-  fade_in: Frames?,
-) -> UnitId {
-  claim if succeeds { result.kind == tone.kind }
+// Single calls
 
-  patch.add(tone, name, inside, fade_in)
-}
-
+// These are `Table.get`'s claims. It lends out a place, and such a function can't have its own.
 pub fn look_up(units: Tapes, id: UnitId) -> read List<Int>? {
   claim identical(result, units.state_of(id))
   claim never panics
@@ -36,27 +30,12 @@ pub fn look_up(units: Tapes, id: UnitId) -> read List<Int>? {
   units.get(id)
 }
 
-// So an edit that fits is never refused for slots that no unit holds.
-pub proof fn size_counts_the_units(units: Tapes) {
-  claim units.size() == units.ids().size and units.ids().all_distinct(id => id)
-  claim every id: UnitId { units.has(id) == units.ids().has(id) }
+// No law below calls `voice` or `shares`, so this gets their own claims proved for tapes.
+pub fn look_up_routing(units: Tapes, id: UnitId) -> (Voice?, Shares?) {
+  (units.voice(id), units.shares(id))
 }
 
-pub data Watched { was_playing: Bool, before: List<Int>?, after: List<Int>? }
-
-pub fn watch_a_cleanup(edit units: Tapes, frames: Frames, id: UnitId) -> Watched {
-  // A unit that's still there has exactly the state that it had.
-  claim result.after is none or result.after == result.before
-
-  // Only a unit that was fading out can go.
-  claim if result.was_playing { result.after is not none }
-
-  was_playing = units.voice(id) is some(voice) and not voice.is_fading_out()
-  before = copy units.get(id)
-  units.advance(frames)
-  Watched { was_playing, before, after: units.get(id) }
-}
-
+// This only holds if the sound and the state are plain, so the calls themselves can't claim it.
 pub fn edit_with_plain_state(edit units: Table<Tone, Int>, patch: Patch<Tone>) {
   // The table's own part of an edit, and of playing a block, leaves the heap alone.
   claim never allocates
@@ -69,99 +48,71 @@ pub fn edit_with_plain_state(edit units: Table<Tone, Int>, patch: Patch<Tone>) {
   })
 }
 
-pub fn edit_with_tapes(edit units: Tapes, patch: Patch<Tone>) {
-  claim if fails { identical(units, old units) }
+// Laws
 
-  units.apply(patch, tone => [tone.hz])
+// So an edit that fits is never refused for slots that no unit holds.
+pub proof fn size_counts_the_units(units: Tapes) {
+  claim units.size() == units.ids().size and units.ids().all_distinct(id => id)
+  claim every id: UnitId { units.has(id) == units.ids().has(id) }
 }
 
-pub fn reclaim_a_tape(edit units: Tapes) -> Occupant<Tone, List<Int>>? {
-  claim terminates
+// The ids of a unit and of the first unnamed unit inside it.
+data Family { parent: UnitId, child: UnitId }
 
-  units.reclaim()
-}
+// An ordinary name at the top, or a global one in any place.
+pub type Naming = ordinary | global(UnitId?)
 
-// Declares a named unit among any others, and a first unnamed unit inside it.
-fn declare_voice(edit patch: Patch<Tone>, name: Str, outer: Tone, inner: Tone) -> (UnitId, UnitId) {
-  parent = patch.add(outer, name)
-  (parent, patch.add(inner, inside: parent))
-}
-
-pub fn reorder(
-  edit units: Tapes,
-  take first: Patch<Tone>,
-  take second: Patch<Tone>,
-  name: Str,
-  outer: Tone,
-  inner: Tone,
-) -> Bool {
-  // Whichever siblings come before a named unit in two patches, neither it nor its child restarts.
-  claim if succeeds { result }
-
-  (parent, child) = declare_voice(edit first, name, outer, inner)
-  units.apply(first, _ => [1])
-  before = (copy units.get(parent), copy units.get(child))
-
-  (moved_parent, moved_child) = declare_voice(edit second, name, outer, inner)
-  proof {
-    // The second patch gives both units the ids that they're already playing under.
-    prove moved_parent == parent and moved_child == child
-    prove before.0 is not none and identical(before.0, units.state_of(parent))
-    prove before.1 is not none and identical(before.1, units.state_of(child))
-  }
-
-  units.apply(second, _ => [2])
-
-  // So the edit keeps their states.
-  prove identical(before.0, units.state_of(parent)) and identical(before.1, units.state_of(child))
-  before.0 is not none
-    and units.get(moved_parent) == before.0
-    and before.1 is not none
-    and units.get(moved_child) == before.1
-}
-
-// Declares a unit with a global name, in any place, and a first unnamed unit inside it.
-fn declare_mover(
+// Declares a family among whatever the patch has already.
+fn declare_family(
   edit patch: Patch<Tone>,
   name: Str,
-  inside: UnitId?,
+  naming: Naming,
   outer: Tone,
   inner: Tone,
-) -> (UnitId, UnitId) {
+) -> Family {
   claim if succeeds {
     path = legato.root.named(name)
-    result == (UnitId { path, kind: outer.kind }, UnitId { path: path.at(0), kind: inner.kind })
-      and patch.has(result.0)
-      and patch.has(result.1)
+    result.parent == UnitId { path, kind: outer.kind }
+      and result.child == UnitId { path: path.at(0), kind: inner.kind }
+      and patch.has(result.parent)
+      and patch.has(result.child)
   }
 
-  parent = patch.add_global(outer, name, inside)
-  (parent, patch.add(inner, inside: parent))
+  parent = match naming {
+    :ordinary => patch.add(outer, name)
+    :global(inside) => patch.add_global(outer, name, inside)
+  }
+
+  Family { parent, child: patch.add(inner, inside: parent) }
 }
 
-pub fn move(
+pub fn reorder_or_move(
   edit units: Tapes,
   take first: Patch<Tone>,
   take second: Patch<Tone>,
   name: Str,
-  places: (UnitId?, UnitId?),
+  namings: (Naming, Naming),
   outer: Tone,
   inner: Tone,
 ) -> Bool {
-  // Wherever two patches put a unit with a global name, neither it nor its child restarts.
+  // Whichever siblings come before a named unit in two patches, and wherever they put it by a
+  // global name, neither it nor its child restarts.
   claim if succeeds { result }
 
-  (parent, child) = declare_mover(edit first, name, places.0, outer, inner)
-  (moved_parent, moved_child) = declare_mover(edit second, name, places.1, outer, inner)
+  earlier = declare_family(edit first, name, namings.0, outer, inner)
+  later = declare_family(edit second, name, namings.1, outer, inner)
   units.apply(first, _ => [1])
-  before = (copy units.get(parent), copy units.get(child))
+  (parent, child) = (copy units.get(earlier.parent), copy units.get(earlier.child))
 
+  // The second patch gives both the ids that they're already playing under, so it keeps their
+  // states.
   units.apply(second, _ => [2])
-  prove identical(before.0, units.state_of(parent)) and identical(before.1, units.state_of(child))
-  before.0 is not none
-    and units.get(moved_parent) == before.0
-    and before.1 is not none
-    and units.get(moved_child) == before.1
+  prove identical(parent, units.state_of(earlier.parent))
+    and identical(child, units.state_of(earlier.child))
+  parent is not none
+    and units.get(later.parent) == parent
+    and child is not none
+    and units.get(later.child) == child
 }
 
 pub fn start_alone(
@@ -214,6 +165,17 @@ spec fn has_right_stamps(units: Table<Tone, Stamped>) -> Bool {
   }
 }
 
+// Fails if the step is an edit that's refused. Here a newcomer's state depends on its sound, so
+// `apply`'s claim on `start` is proved for such a closure.
+fn take_step(edit units: Tapes, step: Step) {
+  match step {
+    :evaluate(patch) => units.apply(patch, tone => [tone.hz])
+    :play(_) => units.each((_, tone, edit tape) => tape.push(tone.hz))
+    :advance(frames) => units.advance(frames)
+    :reclaim => _ = units.reclaim()
+  }
+}
+
 pub fn delete(edit units: Tapes, id: UnitId, patch: Patch<Tone>, later: [Step]) {
   proved require units.has(id) and units.frames_left(id) is none and not patch.has(id)
   proved require every step in later {
@@ -231,12 +193,7 @@ pub fn delete(edit units: Tapes, id: UnitId, patch: Patch<Tone>, later: [Step]) 
 
     invariant if left > 0 { units.frames_left(id) == left } else { not units.has(id) }
 
-    match step {
-      :evaluate(other) => units.apply(other, _ => []) catch _ {}
-      :play(_) => units.each((_, tone, edit tape) => tape.push(tone.hz))
-      :advance(frames) => units.advance(frames)
-      :reclaim => _ = units.reclaim()
-    }
+    take_step(edit units, step) catch _ {}
   }
 }
 
@@ -257,12 +214,7 @@ pub fn perform_trees(capacity: Capacity, fade_in: Frames, fade_out: Frames, step
   for step in steps {
     invariant units.is_tree()
 
-    match step {
-      :evaluate(patch) => units.apply(patch, _ => []) catch NoRoom(_) {}
-      :play(_) => units.each((_, tone, edit tape) => tape.push(tone.hz))
-      :advance(frames) => units.advance(frames)
-      :reclaim => _ = units.reclaim()
-    }
+    take_step(edit units, step) catch NoRoom(_) {}
   }
 }
 
@@ -280,12 +232,7 @@ pub fn perform_swaps(
   for step in steps {
     invariant takes_turns(units)
 
-    match step {
-      :evaluate(patch) => units.apply(patch, _ => []) catch _ {}
-      :play(_) => units.each((_, tone, edit tape) => tape.push(tone.hz))
-      :advance(frames) => units.advance(frames)
-      :reclaim => _ = units.reclaim()
-    }
+    take_step(edit units, step) catch _ {}
   }
 
   units

@@ -214,6 +214,8 @@ pub fn Table.apply(edit self, patch: Patch<S>, start: fn(S) -> State) fails NoRo
 }
 
 // The state of a unit that's playing or fading. It isn't a copy, so it can be changed in place.
+// A function that lends out a place can't have claims, so this one's are on `look_up` in
+// proved.stet.
 pub fn Table.get(self, id: UnitId) -> edit State? {
   occupant_in(edit @occupants, try @roster.find(id)).state
 }
@@ -300,6 +302,9 @@ pub fn Table.each_with_shares(edit self, play: fn(Voice, Shares, S, edit State))
 
 // The same without the shares, for a caller that has no global names or isn't making sound. A
 // moving unit's `voice.output` is its new place, so playing it from here would make it jump there.
+//
+// A claim covers only its own function, so those of `each_with_shares` are repeated here. Without
+// them, nothing would be proved of `each`, or shown to its users.
 pub fn Table.each(edit self, play: fn(Voice, S, edit State)) {
   claim before play_unit<S, State>(voice, occupant) {
     identical(some(occupant), (old self).occupant_of(voice.id))
@@ -374,6 +379,7 @@ pub fn Table.advance(edit self, frames: Frames) {
 pub fn Table.reclaim(edit self) -> Occupant<S, State>? {
   claim never allocates
   claim never frees
+  claim terminates
   claim every id: UnitId { identical(@occupant_of(id), (old self).occupant_of(id)) }
 
   if @occupied == @roster.size { return none }
