@@ -203,4 +203,4 @@ The details follow, and then where the proofs stop. The claims are on `Patch.add
 - The demo's sound. Its tests listen for clicks as units come, go, return, change and move, and for what a new echo repeats. Which settings it refuses is only tested too.
 - Large tables. test/large.stet fills one of 400,000 slots, and test/large_moves.stet moves 200,000 units at once.
 
-**Checked at run time.** The program checks indexes, the ranges of capacities and lengths, that `fade_out` is at least 1, that no two paths in one patch have the same hash, that an accepted edit has left no loop, and overflow of the frame count, which takes six million years at 48 kHz.
+**Checked at run time.** The program checks indexes, the ranges of capacities and lengths, that `fade_out` is at least 1, that no two paths in one patch have the same hash, that no unit's path is the root, that an accepted edit has left no loop, and overflow of the frame count, which takes six million years at 48 kHz.
